@@ -1,0 +1,16 @@
+# Notes
+
+## Open questions
+- **Should an object be able to outgrow a block?** SPEC.md doesn't say. Here it can't, since one
+  that spans blocks needs a run of free ones, which a small reserve can't promise. A runtime has to
+  split a longer array into pieces.
+- **Is the peak what's in use, or what was taken from the host?** Here it's the most that's in use
+  at one instant. The heap takes all of its memory when it's made, and gives that figure separately.
+
+## What must always hold
+1. A collection never loses or changes anything that I can still reach, and it frees all the rest.
+2. A window is started only if its survivors are sure to fit, so a collection never runs out of room.
+3. The heap and its bookkeeping together never exceed the limit that I stated.
+4. When the notes overflow, the collector rescans, and I get the same heap as if they hadn't.
+5. After each pass, no live reference points into a released block.
+6. The report gives the passes that were made and the true peak memory, notes included.
