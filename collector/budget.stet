@@ -1,0 +1,102 @@
+// Divides the memory limit among the heap's blocks and everything that the collector keeps.
+
+// A header, a reference and an item of payload each take one word.
+pub const word_bytes = 4
+
+// An address counts words in 32 bits, so it can reach 16 GiB.
+pub const max_limit_bytes = word_bytes << 32
+
+// Notes are handed out in chunks of this size.
+pub const chunk_bytes = 64
+
+// What the tables of space, census, marker and notes hold for each block, all together.
+const table_bytes_per_block = 36
+
+// An allowance for the Heap record itself, which holds counters and the headers of its lists.
+pub const record_bytes = 1024
+
+// An object's header has two counts of 15 bits, so a block holds at most 2^15 words.
+pub type BlockBytes = Int where 16 <= it <= 128 << 10 and it.is_power_of_two()
+
+pub data Options {
+  // No object can be larger than a block.
+  block_bytes: BlockBytes = 32 << 10,
+  // The memory that's kept empty to copy into. It's rounded down to whole blocks, but is at least
+  // one. Less of it means more passes. The default is 2% of the limit.
+  reserve_bytes: Size? = none,
+  // The memory for notes of the references that will need repair, rounded down to whole chunks.
+  // Less of it means more rescans, and 0 is allowed. The default is 2% of the limit.
+  notes_bytes: Size? = none,
+  // How many references the program can keep outside the heap across a collection.
+  root_count: Size = 256,
+  // How many objects can wait on the mark stack. More than that only slows marking down.
+  mark_stack_size: Size = 1024,
+}
+
+// How a limit is spent.
+pub type Budget {
+  pub readonly limit_bytes: Int,
+  pub readonly block_bytes: BlockBytes,
+  // This includes the reserve.
+  pub readonly block_count: Size,
+  pub readonly reserve_blocks: Size,
+  pub readonly notes_bytes: Size,
+  pub readonly root_count: Size,
+  pub readonly mark_stack_size: Size,
+}
+  // The heap and its bookkeeping fit in the limit.
+  claim @total_bytes() <= @limit_bytes <= max_limit_bytes
+  // There's a block to copy into, and another to allocate in.
+  claim 1 <= @reserve_blocks < @block_count
+
+pub type BadLimit = too_small | too_large
+
+BadLimit is Shown {
+  fn text(self) -> Text {
+    match self {
+      :too_small => "the limit leaves no block for objects after the reserve and the bookkeeping"
+      :too_large => "the limit is over 16 GiB, which is all that a 32-bit reference can reach"
+    }
+  }
+}
+
+// Sets the bookkeeping aside, and makes as many blocks as the rest of the limit pays for.
+pub fn Budget.new(limit_bytes: Int, options: Options = Options {}) -> Budget fails BadLimit {
+  claim if succeeds { result.limit_bytes == limit_bytes }
+  claim if succeeds {
+    result.total_bytes() + options.block_bytes + table_bytes_per_block > limit_bytes
+  }
+
+  if limit_bytes > max_limit_bytes { fail :too_large }
+  if limit_bytes < 0 { fail :too_small }
+
+  Options { block_bytes, root_count, mark_stack_size, .. } = options
+  default_share = limit_bytes / 50
+  reserve_blocks = max(1, (options.reserve_bytes else default_share) / block_bytes)
+  notes_bytes = (options.notes_bytes else default_share) / chunk_bytes * chunk_bytes
+  rest = limit_bytes - record_bytes - (root_count + mark_stack_size) * word_bytes - notes_bytes
+  block_count = rest / (block_bytes + table_bytes_per_block)
+  if block_count <= reserve_blocks { fail :too_small }
+
+  Budget {
+    limit_bytes,
+    block_bytes,
+    block_count,
+    reserve_blocks,
+    notes_bytes,
+    root_count,
+    mark_stack_size,
+  }
+}
+
+// The bookkeeping apart from the notes: the roots, the mark stack and the tables of blocks.
+pub fn Budget.table_bytes(self) -> Int {
+  record_bytes
+    + (@root_count + @mark_stack_size) * word_bytes
+    + @block_count * table_bytes_per_block
+}
+
+// All that a heap takes from its host.
+pub fn Budget.total_bytes(self) -> Int {
+  @block_count * @block_bytes + @notes_bytes + @table_bytes()
+}
