@@ -1,0 +1,30 @@
+// How an object is laid out: a header word, then its references, and then its payload. A reference
+// is the address of a header, counted in words from the start of the heap.
+//
+// The low 15 bits of a header count the references, and the next 15 count the words of payload.
+
+// No object has this address, since some of even the largest limit goes to bookkeeping.
+pub const null: u32 = 0xffff_ffff
+
+const count_bits = 15
+const count_mask: u32 = (1 << count_bits) - 1
+
+pub fn header(ref_count: Int, payload_words: Int) -> u32 {
+  require 0 <= ref_count <= count_mask, 0 <= payload_words <= count_mask
+
+  u32(ref_count) | (u32(payload_words) << count_bits)
+}
+
+pub fn ref_count(header: u32) -> Int { header & count_mask }
+
+// The whole object's size, in words.
+pub fn size(header: u32) -> Int {
+  1 + ref_count(header) + ((header >> count_bits) & count_mask)
+}
+
+test "a header keeps both counts" {
+  refs = each(0, 1, 32767)
+  payload = each(0, 1, 32767)
+  expect ref_count(header(refs, payload)) == refs
+  expect size(header(refs, payload)) == 1 + refs + payload
+}

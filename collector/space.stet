@@ -1,0 +1,80 @@
+// The simulated memory, which is cut into blocks of one size. Objects are packed into one block
+// after another, and never span two.
+
+import ./budget { Budget, word_bytes }
+
+type Shift = Int where 0 <= it <= 15
+
+pub type Space {
+  pub words: List<u32>,
+  pub readonly block_words: Size,
+  block_shift: Shift,
+  // The first `filled_count` are the blocks that objects were put in, oldest first.
+  filled: List<u32>,
+  filled_count: Size = 0,
+  // The first `free_count` are a stack of the empty blocks.
+  free: List<u32>,
+  pub readonly free_count: Size,
+  // How many words of each block are used. The open block's entry is written when it's closed.
+  used_words: List<u32>,
+  // Where the next object goes in the open block, and where that block ends. Both are 0 if no block
+  // is open.
+  top: Size = 0,
+  end: Size = 0,
+}
+
+pub fn Space.new(budget: Budget) -> Space {
+  count = budget.block_count
+  block_words = budget.block_bytes / word_bytes
+  Space {
+    words: List.filled(count * block_words, u32(0)),
+    block_words,
+    block_shift: block_words.trailing_zeros(),
+    filled: List.filled(count, u32(0)),
+    free: List.filled_by(count, i => u32(count - 1 - i)),
+    free_count: count,
+    used_words: List.filled(count, u32(0)),
+  }
+}
+
+pub fn Space.block_of(self, address: Int) -> Int { address >> @block_shift }
+
+pub fn Space.start_of(self, block: Int) -> Int { block << @block_shift }
+
+// The address just past a block's last object. For a free block, that's its start.
+pub fn Space.end_of(self, block: Int) -> Int {
+  if @start_of(block + 1) == @end { @top } else { @start_of(block) + @used_words[block] }
+}
+
+pub fn Space.filled_blocks(self) -> [u32] { @filled[..@filled_count] }
+
+// How many words are left in the open block.
+pub fn Space.room(self) -> Int { @end - @top }
+
+// Returns the address for an object of `size` words. It takes a free block if the open one is too
+// full, so the caller has to know that there is one.
+pub inline fn Space.place(edit self, size: Int) -> Int {
+  require 1 <= size <= @block_words
+
+  if size > @room() { @open_block() }
+  @top += size
+  @top - size
+}
+
+fn Space.open_block(edit self) {
+  require @free_count > 0
+
+  @close_block()
+  @free_count -= 1
+  block = @free[@free_count]
+  @filled[@filled_count] = block
+  @filled_count += 1
+  @top = @start_of(block)
+  @end = @top + @block_words
+}
+
+fn Space.close_block(edit self) {
+  if @filled_blocks().last() is some(block) { @used_words[block] = u32(@top - @start_of(block)) }
+  @top = 0
+  @end = 0
+}
