@@ -49,14 +49,7 @@ pub fn Heap.allocate(edit self, ref_count: Size, payload_words: Size) -> Ref fai
   if size > @space.block_words { fail :larger_than_block }
   if size > @space.room() and @space.free_count <= @budget.reserve_blocks { fail :full }
 
-  address = @space.place(size)
-  edit words = @space.words[address..address + size]
-  words[0] = object.header(ref_count, payload_words)
-  for i in 1..size {
-    words[i] = if i <= ref_count { null } else { 0 }
-  }
-
-  Ref { address: u32(address) }
+  Ref { address: @space.place_blank(ref_count, payload_words) }
 }
 
 pub fn Heap.root(self, index: Size) -> Ref? {

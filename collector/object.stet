@@ -2,12 +2,19 @@
 // is the address of a header, counted in words from the start of the heap.
 //
 // The low 15 bits of a header count the references, and the next 15 count the words of payload.
+// The top two are flags, which are only set during a collection.
 
 // No object has this address, since some of even the largest limit goes to bookkeeping.
 pub const null: u32 = 0xffff_ffff
 
 const count_bits = 15
 const count_mask: u32 = (1 << count_bits) - 1
+
+// The object is live.
+pub const marked: u32 = 1 << 31
+
+// The object is marked, but its references haven't been followed, as the mark stack was full.
+pub const deferred: u32 = 1 << 30
 
 pub fn header(ref_count: Int, payload_words: Int) -> u32 {
   require 0 <= ref_count <= count_mask, 0 <= payload_words <= count_mask
@@ -22,9 +29,14 @@ pub fn size(header: u32) -> Int {
   1 + ref_count(header) + ((header >> count_bits) & count_mask)
 }
 
-test "a header keeps both counts" {
+pub fn has(header: u32, flag: u32) -> Bool { (header & flag) != 0 }
+
+test "a header keeps both counts, whatever its flags" {
   refs = each(0, 1, 32767)
   payload = each(0, 1, 32767)
-  expect ref_count(header(refs, payload)) == refs
-  expect size(header(refs, payload)) == 1 + refs + payload
+  plain = header(refs, payload)
+  expect not has(plain, marked) and not has(plain, deferred)
+  for word in [plain, plain | marked | deferred] {
+    expect ref_count(word) == refs and size(word) == 1 + refs + payload
+  }
 }

@@ -2,6 +2,7 @@
 // after another, and never span two.
 
 import ./budget { Budget, word_bytes }
+import ./object { null }
 
 type Shift = Int where 0 <= it <= 15
 
@@ -59,6 +60,19 @@ pub inline fn Space.place(edit self, size: Int) -> Int {
   if size > @room() { @open_block() }
   @top += size
   @top - size
+}
+
+// Places an object whose references are null and whose payload is zeros.
+pub fn Space.place_blank(edit self, ref_count: Size, payload_words: Size) -> u32 {
+  size = 1 + ref_count + payload_words
+  address = @place(size)
+  edit words = @words[address..address + size]
+  words[0] = object.header(ref_count, payload_words)
+  for i in 1..size {
+    words[i] = if i <= ref_count { null } else { 0 }
+  }
+
+  u32(address)
 }
 
 fn Space.open_block(edit self) {

@@ -1,0 +1,40 @@
+// The order in which a collection evacuates the blocks, and how much is live in each. A block's
+// place in that order is its rank.
+
+// The rank of a block that this collection won't evacuate, or not again: a free one, or one that
+// holds copies. It's above every other rank.
+pub const settled: u32 = 0xffff_ffff
+
+pub data Tally { block: u32, live_words: u32 = 0, largest_words: u32 = 0 }
+
+pub type Census {
+  // Each block's rank.
+  pub readonly ranks: List<u32>,
+  // The first `count` are the tallies, by rank.
+  by_rank: List<Tally>,
+  count: Size = 0,
+}
+
+pub fn Census.new(block_count: Size) -> Census {
+  Census {
+    ranks: List.filled(block_count, settled),
+    by_rank: List.filled(block_count, Tally { block: 0 }),
+  }
+}
+
+// Ranks the blocks in the order given, with nothing live in them yet.
+pub fn Census.begin(edit self, blocks: [u32]) {
+  @count = blocks.size
+  for rank, block in blocks {
+    @ranks[block] = u32(rank)
+    @by_rank[rank] = Tally { block }
+  }
+}
+
+pub fn Census.tallies(self) -> [Tally] { @by_rank[..@count] }
+
+pub inline fn Census.add_survivor(edit self, block: Int, size: Int) {
+  edit tally = @by_rank[@ranks[block]]
+  tally.live_words += u32(size)
+  tally.largest_words = max(tally.largest_words, u32(size))
+}

@@ -1,0 +1,55 @@
+import random
+import ./budget { Options }
+import ./census { Tally }
+
+test "marking finds and counts just what's reachable, however small its stack" (seed: u64) {
+  var rng = random.new(seed)
+  budget = Budget.new(32 << 10, Options {
+    block_bytes: 128,
+    mark_stack_size: [0, 1, 3, 200][rng.below(4)],
+  })
+
+  var space = Space.new(budget), sizes = Map<u32, u32>(), targets = Map<u32, List<u32>>()
+  for _ in 0..rng.between(1, 150) {
+    // Some objects have more references than the queue holds.
+    ref_count = if rng.below(20) == 0 { 20 } else { rng.below(3) }
+    payload_words = rng.below(6)
+    address = space.place_blank(ref_count, payload_words)
+    sizes[address] = u32(1 + ref_count + payload_words)
+    targets[address] = List.filled(ref_count, null)
+  }
+
+  choices = sizes.keys() + [null]
+  for address in sizes.keys() {
+    for i in 0..targets[address].size {
+      target = choices[rng.below(choices.size)]
+      targets[address][i] = target
+      space.words[address + 1 + i] = target
+    }
+  }
+
+  roots = List.filled_by(rng.below(25), _ => choices[rng.below(choices.size)])
+  var reachable = Set<u32>(), waiting = copy roots
+  while waiting.pop() is some(address) {
+    if address == null or reachable.has(address) { continue }
+    reachable.add(address)
+    waiting.extend(targets[address])
+  }
+
+  var census = Census.new(budget.block_count), marker = Marker.new(budget)
+  census.begin(space.filled_blocks())
+  marker.mark(roots, edit space, edit census)
+
+  var expected = space.filled_blocks().map(block => Tally { block })
+  for address, size in sizes {
+    expect object.has(space.words[address], marked) == reachable.has(address)
+    expect not object.has(space.words[address], deferred)
+    if reachable.has(address) {
+      edit tally = expected[address / 32]
+      tally.live_words += size
+      tally.largest_words = max(tally.largest_words, size)
+    }
+  }
+
+  expect census.tallies() == expected
+}
