@@ -6,6 +6,9 @@ import ./object { null }
 
 type Shift = Int where 0 <= it <= 15
 
+// The memory that's left to place objects in: whole blocks, and words at the end of the open one.
+pub data Spare { blocks: Size, room: Size }
+
 pub type Space {
   pub words: List<u32>,
   pub readonly block_words: Size,
