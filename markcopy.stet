@@ -3,9 +3,14 @@
 
 pub module
 
+part collect
+
 import ./collector/budget as budgets { word_bytes }
-import ./collector/object { null }
+import ./collector/census { Census, Tally, settled }
+import ./collector/marker { Marker }
+import ./collector/object { marked, null }
 import ./collector/space { Space }
+import ./collector/window { window_size }
 
 pub type BlockBytes = budgets.BlockBytes
 
@@ -13,13 +18,22 @@ pub type Options = budgets.Options
 pub type Budget = budgets.Budget
 pub type BadLimit = budgets.BadLimit
 
-// Refers to an object. Nothing ties a Ref to one heap, so use it only with the heap that it came
-// from.
-pub type Ref { address: u32 }
+// Refers to an object until the next collection, which moves it. Using the Ref after that panics,
+// so keep what you need in a root, and read it again. Nothing ties a Ref to one heap, so use it
+// only with the heap that it came from.
+pub type Ref { address: u32, epoch: Int }
 
 pub Ref is Equal
 
-pub type Heap { pub readonly budget: Budget, space: Space, roots: List<u32> }
+pub type Heap {
+  pub readonly budget: Budget,
+  space: Space,
+  roots: List<u32>,
+  census: Census,
+  marker: Marker,
+  // This goes up whenever objects are moved or freed, so that an older Ref can be refused.
+  epoch: Int = 0,
+}
 
 pub type NoRoom = full | larger_than_block
 
@@ -37,11 +51,17 @@ pub fn Heap.new(limit_bytes: Int, options: Options = Options {}) -> Heap fails B
   claim if succeeds { result.budget.total_bytes() <= limit_bytes }
 
   budget = Budget.new(limit_bytes, options)
-  Heap { budget, space: Space.new(budget), roots: List.filled(budget.root_count, null) }
+  Heap {
+    budget,
+    space: Space.new(budget),
+    roots: List.filled(budget.root_count, null),
+    census: Census.new(budget.block_count),
+    marker: Marker.new(budget),
+  }
 }
 
 // Makes an object whose references are none and whose payload is zeros. It takes 4 bytes for each
-// of those, and 4 for a header.
+// of those, and 4 for a header. This never collects, so if the heap is full, collect and try again.
 pub fn Heap.allocate(edit self, ref_count: Size, payload_words: Size) -> Ref fails NoRoom {
   claim never allocates
 
@@ -49,7 +69,7 @@ pub fn Heap.allocate(edit self, ref_count: Size, payload_words: Size) -> Ref fai
   if size > @space.block_words { fail :larger_than_block }
   if size > @space.room() and @space.free_count <= @budget.reserve_blocks { fail :full }
 
-  Ref { address: @space.place_blank(ref_count, payload_words) }
+  Ref { address: @space.place_blank(ref_count, payload_words), epoch: @epoch }
 }
 
 pub fn Heap.root(self, index: Size) -> Ref? {
@@ -111,7 +131,13 @@ pub fn Heap.used_bytes_in(self, block: Size) -> Int {
 // How many blocks are empty, including the reserve.
 pub fn Heap.free_blocks(self) -> Int { @space.free_count }
 
-fn Heap.address_of(self, ref: Ref) -> Int { ref.address }
+fn Heap.address_of(self, ref: Ref) -> Int {
+  if ref.epoch != @epoch {
+    panic("a Ref was kept across a collection: read it again from a root")
+  }
+
+  ref.address
+}
 
 fn Heap.slot_of(self, holder: Ref, index: Size) -> Int {
   if index >= @ref_count(holder) { panic("the object has no reference with that index") }
@@ -123,5 +149,5 @@ fn Heap.encode(self, target: Ref?) -> u32 {
 }
 
 fn Heap.decode(self, address: u32) -> Ref? {
-  if address == null { none } else { Ref { address } }
+  if address == null { none } else { Ref { address, epoch: @epoch } }
 }

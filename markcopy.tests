@@ -1,3 +1,6 @@
+import sim
+import tasks
+
 // A heap of `block_count` blocks of 16 words, of which one is the reserve.
 fn small_heap(block_count: Int, notes_bytes: Size = 0) -> Heap {
   options = Options {
@@ -43,4 +46,85 @@ test "allocation leaves the reserve alone" {
   expect heap.allocate(0, 1) succeeds
   expect heap.allocate(0, 0) fails :full
   expect heap.free_blocks() == 1
+}
+
+// Fills the heap with objects of 4 words, and links every `keep_every`th one into a list from root
+// 0, newest first. Returns the numbers in that list.
+fn fill_with_list(edit heap: Heap, keep_every: Int) -> List<u32> {
+  var kept = List<u32>(), number: u32 = 0
+  loop {
+    node = heap.allocate(1, 2) catch _ { return kept.reversed() }
+    heap.payload(node)[0] = number
+    if number % keep_every == 0 {
+      heap.set_ref(node, 0, heap.root(0))
+      heap.set_root(0, node)
+      kept.push(number)
+    }
+
+    number += 1
+  }
+}
+
+fn listed(heap: Heap) -> List<u32> {
+  var numbers = List<u32>(), next = heap.root(0)
+  while next is some(node) {
+    numbers.push(heap.payload(node)[0])
+    next = heap.ref(node, 0)
+  }
+
+  numbers
+}
+
+test "each pass reuses the blocks that the last one emptied, so the windows grow" {
+  var heap = small_heap(15)
+  numbers = fill_with_list(edit heap, keep_every: 2)
+  var windows = List<(Int, Int)>()
+  report = heap.collect_watching((between, pass) => {
+    windows.push((pass.released_blocks, pass.copied_bytes))
+    expect listed(between) == numbers
+  })
+
+  expect windows == [(2, 64), (4, 128), (8, 256)]
+  expect report.passes == 3 and report.live_bytes == 7 * 64 and report.freed_blocks == 7
+}
+
+test "a heap that's all live is collected with one spare block" {
+  var heap = small_heap(15)
+  numbers = fill_with_list(edit heap, keep_every: 1)
+  report = heap.collect()
+  expect report.passes == 14 and report.freed_blocks == 0 and listed(heap) == numbers
+  expect heap.allocate(0, 0) fails :full
+}
+
+test "a heap that's all garbage needs no pass, and its memory comes back blank" {
+  var heap = small_heap(15)
+  expect heap.collect().passes == 0
+  _ = fill_with_list(edit heap, keep_every: 1)
+  heap.set_root(0, none)
+  report = heap.collect()
+  expect report.passes == 0 and report.live_bytes == 0 and report.freed_blocks == 14
+
+  fresh = heap.allocate(3, 12)
+  expect heap.ref(fresh, each(0..3)) is none and heap.payload(fresh).all(word => word == 0)
+}
+
+test "a Ref that was kept across a collection is refused" {
+  sim.allow_panics(1)
+  is_rooted = each(false, true)
+  expect tasks.isolated(() => {
+    var heap = small_heap(2)
+    stale = heap.allocate(1, 0)
+    if is_rooted { heap.set_root(0, stale) }
+    _ = heap.collect()
+    heap.set_root(1, stale)
+  }) fails tasks.StopReport { .. }
+}
+
+test "a reference can't be written over the payload" {
+  sim.allow_panics(1)
+  expect tasks.isolated(() => {
+    var heap = small_heap(2)
+    holder = heap.allocate(1, 1)
+    heap.set_ref(holder, 1, holder)
+  }) fails tasks.StopReport { .. }
 }

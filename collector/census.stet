@@ -38,3 +38,5 @@ pub inline fn Census.add_survivor(edit self, block: Int, size: Int) {
   tally.live_words += u32(size)
   tally.largest_words = max(tally.largest_words, u32(size))
 }
+
+pub fn Census.settle(edit self, block: u32) { @ranks[block] = settled }

@@ -55,6 +55,8 @@ pub fn Space.filled_blocks(self) -> [u32] { @filled[..@filled_count] }
 // How many words are left in the open block.
 pub fn Space.room(self) -> Int { @end - @top }
 
+pub fn Space.spare(self) -> Spare { Spare { blocks: @free_count, room: @room() } }
+
 // Returns the address for an object of `size` words. It takes a free block if the open one is too
 // full, so the caller has to know that there is one.
 pub inline fn Space.place(edit self, size: Int) -> Int {
@@ -76,6 +78,21 @@ pub fn Space.place_blank(edit self, ref_count: Size, payload_words: Size) -> u32
   }
 
   u32(address)
+}
+
+// Hands the filled blocks over to a collection, which has to release each of them. The next object
+// is placed in a fresh block.
+pub fn Space.begin_evacuation(edit self) {
+  @close_block()
+  @filled_count = 0
+}
+
+pub fn Space.release(edit self, block: u32) {
+  require @used_words[block] > 0
+
+  @used_words[block] = 0
+  @free[@free_count] = block
+  @free_count += 1
 }
 
 fn Space.open_block(edit self) {

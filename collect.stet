@@ -1,0 +1,154 @@
+// A collection: one marking, and then a pass for each window of blocks.
+//
+// Blocks are evacuated oldest first, and each one's survivors in order, so objects stay in the
+// order that they were allocated in.
+
+part of markcopy
+
+// What one pass did.
+pub data Pass {
+  // The window's blocks, which are now free.
+  released_blocks: Int,
+  copied_bytes: Int,
+}
+
+// What a whole collection did.
+pub data Report {
+  passes: Int = 0,
+  live_bytes: Int = 0,
+  // How many more blocks are free than before.
+  freed_blocks: Int = 0,
+}
+
+// The blocks that one pass evacuates, as a range of ranks.
+data Window { start: Size, end: Size }
+
+// Frees every object that the roots don't reach, and packs the rest together. Every Ref from before
+// the call expires.
+pub fn Heap.collect(edit self) -> Report {
+  claim never allocates
+
+  @collect_watching((_, _) => {})
+}
+
+// Collects, and calls `after_pass` after each pass. It can read the whole heap, but the Refs that
+// it gets expire at the next pass.
+pub fn Heap.collect_watching(edit self, after_pass: fn(Heap, Pass)) -> Report {
+  free_before = @space.free_count
+  @census.begin(@space.filled_blocks())
+  @space.begin_evacuation()
+  @marker.mark(@roots, edit @space, edit @census)
+
+  var report = Report { live_bytes: live_bytes(@census.tallies()) }
+  @release_dead_blocks()
+
+  var start = 0
+  while report.live_bytes > 0 and start < @census.tallies().size {
+    window = @window_from(start)
+    pass = @evacuate(window)
+    report.passes += 1
+    after_pass(self, pass)
+    start = window.end
+  }
+
+  report.freed_blocks = @space.free_count - free_before
+  report
+}
+
+fn live_bytes(tallies: [Tally]) -> Int { tallies.sum(tally => Int(tally.live_words)) * word_bytes }
+
+// A block with no survivors needs no pass, and releasing it first makes the windows larger.
+fn Heap.release_dead_blocks(edit self) {
+  for rank in 0..@census.tallies().size {
+    tally = @census.tallies()[rank]
+    if tally.live_words == 0 { @release(tally.block) }
+  }
+}
+
+fn Heap.release(edit self, block: u32) {
+  @census.settle(block)
+  @space.release(block)
+  @epoch += 1
+}
+
+fn Heap.window_from(self, start: Size) -> Window {
+  size = window_size(@census.tallies()[start..], @space.spare(), @space.block_words)
+
+  // One free block is enough for a window, and a pass releases at least as many as it takes.
+  if size == 0 { panic("the reserve is gone") }
+  Window { start, end: start + size }
+}
+
+fn Heap.evacuate(edit self, window: Window) -> Pass {
+  for tally in @census.tallies()[window.start..window.end] { copy_survivors(edit @space, tally) }
+
+  for edit root in @roots {
+    if root != null and @census.ranks[@space.block_of(root)] < window.end {
+      root = @space.words[root]
+    }
+  }
+
+  @rescan(window)
+
+  var released_blocks = 0
+  for rank in window.start..window.end {
+    tally = @census.tallies()[rank]
+    if tally.live_words == 0 { continue }
+    @release(tally.block)
+    released_blocks += 1
+  }
+
+  Pass { released_blocks, copied_bytes: live_bytes(@census.tallies()[window.start..window.end]) }
+}
+
+// Copies a block's marked objects, and overwrites each one's header with the address of its copy.
+fn copy_survivors(edit space: Space, tally: Tally) {
+  var from = space.start_of(tally.block), left = Int(tally.live_words)
+  while left > 0 {
+    header = space.words[from]
+    size = object.size(header)
+    if object.has(header, marked) {
+      to = space.place(size)
+      space.words.copy_items(from, to, size)
+      space.words[to] = header & ~marked
+      space.words[from] = u32(to)
+      left -= size
+    }
+
+    from += size
+  }
+}
+
+// Repairs the references into the window by looking at every live object.
+fn Heap.rescan(edit self, window: Window) {
+  for at in 0..@space.filled_blocks().size {
+    block = @space.filled_blocks()[at]
+    @scan(block, window)
+  }
+
+  for rank in window.end..@census.tallies().size {
+    tally = @census.tallies()[rank]
+    if tally.live_words > 0 { @scan(tally.block, window) }
+  }
+}
+
+// Repairs the references that a block's live objects have into the window.
+fn Heap.scan(edit self, block: u32, window: Window) {
+  holds_copies = @census.ranks[block] == settled
+  end = @space.end_of(block)
+  var address = @space.start_of(block)
+  while address < end {
+    header = @space.words[address]
+    if holds_copies or object.has(header, marked) {
+      for slot in address + 1..address + 1 + object.ref_count(header) {
+        target = @space.words[slot]
+        if target == null { continue }
+        if @census.ranks[@space.block_of(target)] < window.end {
+          @space.words[slot] = @space.words[target]
+        }
+      }
+    }
+
+    address += object.size(header)
+  }
+}
