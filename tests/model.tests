@@ -1,0 +1,157 @@
+// Runs random programs on a heap and on a plain graph whose nodes never move.
+
+import markcopy { Heap, Options, Ref }
+import random { Rng }
+
+const root_count = 6
+
+data Node { targets: List<Int?>, payload: List<u32> }
+
+fn Node.bytes(self) -> Int { 4 * (1 + @targets.size + @payload.size) }
+
+data Graph {
+  // The nodes that haven't been collected, oldest first.
+  nodes: Map<Int, Node> = Map(),
+  roots: List<Int?> = List.filled(root_count, none),
+  next_id: Int = 0,
+}
+
+fn Graph.drop_garbage(edit self) {
+  var live = Set<Int>(), waiting = copy @roots
+  while waiting.pop() is some(target) {
+    id = target else continue
+    if live.has(id) { continue }
+    live.add(id)
+    waiting.extend(@nodes[id].targets)
+  }
+
+  @nodes.retain((id, _) => live.has(id))
+}
+
+// How many blocks the nodes fill, when they're packed in order.
+fn Graph.blocks_needed(self, block_bytes: Int) -> Int {
+  var blocks = 0, room = 0
+  for _, node in @nodes {
+    if node.bytes() > room {
+      blocks += 1
+      room = block_bytes
+    }
+
+    room -= node.bytes()
+  }
+
+  blocks
+}
+
+// Checks that the roots reach the same shape and contents in both, and that no reference on the way
+// points into a released block. Returns where each live node is.
+fn expect_same(heap: Heap, graph: Graph) -> Map<Int, Ref> {
+  var places = Map<Int, Ref>()
+  var waiting = List.filled_by(root_count, i => (graph.roots[i], heap.root(i)))
+  while waiting.pop() is some((target, found)) {
+    expect (target is none) == (found is none)
+    (some(id), some(ref)) = (target, found) else continue
+    expect heap.used_bytes_in(heap.block_of(ref)) > 0
+    if places.has(id) {
+      expect places[id] == ref
+      continue
+    }
+
+    places[id] = ref
+    node = graph.nodes[id]
+    expect heap.ref_count(ref) == node.targets.size and heap.payload(ref) == node.payload
+    for i, next in node.targets { waiting.push((next, heap.ref(ref, i))) }
+  }
+
+  expect Set.of(places.values()).size == places.size
+  places
+}
+
+// Allocates and links objects at random in both, until the heap is full or sometimes sooner.
+fn mutate(edit heap: Heap, edit graph: Graph, edit rng: Rng) {
+  budget = heap.budget
+  largest = min([2, 6, 64][rng.below(3)], budget.block_bytes / 4)
+  var known = expect_same(heap, graph).map((id, ref) => (id, ref))
+  for _ in 0..rng.between(1, 200) {
+    words = rng.below(largest)
+    ref_count = rng.between(0, words)
+    node = Node {
+      targets: List.filled(ref_count, none),
+      payload: List.filled_by(words - ref_count, _ => u32.wrap(rng.next())),
+    }
+
+    id = graph.next_id
+    graph.next_id += 1
+    graph.nodes[id] = node
+    if graph.blocks_needed(budget.block_bytes) > budget.block_count - budget.reserve_blocks {
+      expect heap.allocate(ref_count, node.payload.size) fails :full
+      _ = graph.nodes.swap_remove(id)
+      break
+    }
+
+    ref = heap.allocate(ref_count, node.payload.size)
+    heap.payload(ref).copy_from(node.payload)
+    known.push((id, ref))
+  }
+
+  density = rng.float()
+  for (id, ref) in known {
+    for i in 0..heap.ref_count(ref) {
+      if rng.chance(0.2) { continue }
+      target = if rng.chance(density.sqrt()) { rng.choice(known) } else { none }
+      graph.nodes[id].targets[i] = target.map(pair => pair.0)
+      heap.set_ref(ref, i, target.map(pair => pair.1))
+    }
+  }
+
+  for i in 0..root_count {
+    target = if rng.chance(0.7) { rng.choice(known) } else { none }
+    graph.roots[i] = target.map(pair => pair.0)
+    heap.set_root(i, target.map(pair => pair.1))
+  }
+}
+
+fn random_heap(edit rng: Rng) -> Heap {
+  block_bytes = 16 << rng.below(5)
+  notes_bytes = [0, 64, 256, 1024, 32 << 10][rng.below(5)]
+  options = Options {
+    block_bytes,
+    reserve_bytes: block_bytes * [1, 1, 2, 5][rng.below(4)],
+    notes_bytes,
+    root_count,
+    mark_stack_size: [0, 2, 16][rng.below(3)],
+  }
+
+  Heap.new(1200 + notes_bytes + rng.between(6, 30) * (block_bytes + 36), options)
+}
+
+fn collect_both(edit heap: Heap, edit graph: Graph) {
+  budget = heap.budget
+  blocks_before = graph.blocks_needed(budget.block_bytes)
+  graph.drop_garbage()
+  blocks_after = graph.blocks_needed(budget.block_bytes)
+
+  var passes = 0, copied_bytes = 0
+  report = heap.collect_watching((between, pass) => {
+    _ = expect_same(between, graph)
+    expect between.free_blocks() >= budget.reserve_blocks
+    passes += 1
+    copied_bytes += pass.copied_bytes
+  })
+
+  _ = expect_same(heap, graph)
+  expect heap.free_blocks() == budget.block_count - blocks_after
+  expect report.passes == passes and report.freed_blocks == blocks_before - blocks_after
+  expect report.live_bytes == graph.nodes.values().sum(node => node.bytes())
+  expect copied_bytes == report.live_bytes
+}
+
+test "after every pass, the heap holds what a plain graph does" (seed: u64) {
+  set_time_limit(120s)
+  var rng = random.new(seed), graph = Graph {}
+  var heap = random_heap(edit rng)
+  for _ in 0..4 {
+    mutate(edit heap, edit graph, edit rng)
+    collect_both(edit heap, edit graph)
+  }
+}
