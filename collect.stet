@@ -10,18 +10,19 @@ pub data Pass {
   // The window's blocks, which are now free.
   released_blocks: Int,
   copied_bytes: Int,
+  // The window's notes had overflowed, so every live object was looked at.
+  rescanned: Bool,
 }
 
 // What a whole collection did.
 pub data Report {
   passes: Int = 0,
+  // How many of the passes had to rescan.
+  rescans: Int = 0,
   live_bytes: Int = 0,
   // How many more blocks are free than before.
   freed_blocks: Int = 0,
 }
-
-// The blocks that one pass evacuates, as a range of ranks.
-data Window { start: Size, end: Size }
 
 // Frees every object that the roots don't reach, and packs the rest together. Every Ref from before
 // the call expires.
@@ -37,7 +38,8 @@ pub fn Heap.collect_watching(edit self, after_pass: fn(Heap, Pass)) -> Report {
   free_before = @space.free_count
   @census.begin(@space.filled_blocks())
   @space.begin_evacuation()
-  @marker.mark(@roots, edit @space, edit @census)
+  @notes.restart(@census.tallies().size)
+  @marker.mark(@roots, edit @space, edit @census, edit @notes)
 
   var report = Report { live_bytes: live_bytes(@census.tallies()) }
   @release_dead_blocks()
@@ -47,6 +49,7 @@ pub fn Heap.collect_watching(edit self, after_pass: fn(Heap, Pass)) -> Report {
     window = @window_from(start)
     pass = @evacuate(window)
     report.passes += 1
+    report.rescans += Int(pass.rescanned)
     after_pass(self, pass)
     start = window.end
   }
@@ -80,15 +83,16 @@ fn Heap.window_from(self, start: Size) -> Window {
 }
 
 fn Heap.evacuate(edit self, window: Window) -> Pass {
+  first_copy = @space.position()
   for tally in @census.tallies()[window.start..window.end] { copy_survivors(edit @space, tally) }
 
-  for edit root in @roots {
-    if root != null and @census.ranks[@space.block_of(root)] < window.end {
-      root = @space.words[root]
-    }
+  repair.roots(edit @roots, @space, @census, window)
+  rescanned = not @notes.are_complete_before(window.end)
+  if rescanned {
+    repair.by_rescan(edit @space, edit @notes, @census, window)
+  } else {
+    repair.by_notes(edit @space, edit @notes, @census, window, first_copy)
   }
-
-  @rescan(window)
 
   var released_blocks = 0
   for rank in window.start..window.end {
@@ -98,7 +102,11 @@ fn Heap.evacuate(edit self, window: Window) -> Pass {
     released_blocks += 1
   }
 
-  Pass { released_blocks, copied_bytes: live_bytes(@census.tallies()[window.start..window.end]) }
+  Pass {
+    released_blocks,
+    copied_bytes: live_bytes(@census.tallies()[window.start..window.end]),
+    rescanned,
+  }
 }
 
 // Copies a block's marked objects, and overwrites each one's header with the address of its copy.
@@ -116,39 +124,5 @@ fn copy_survivors(edit space: Space, tally: Tally) {
     }
 
     from += size
-  }
-}
-
-// Repairs the references into the window by looking at every live object.
-fn Heap.rescan(edit self, window: Window) {
-  for at in 0..@space.filled_blocks().size {
-    block = @space.filled_blocks()[at]
-    @scan(block, window)
-  }
-
-  for rank in window.end..@census.tallies().size {
-    tally = @census.tallies()[rank]
-    if tally.live_words > 0 { @scan(tally.block, window) }
-  }
-}
-
-// Repairs the references that a block's live objects have into the window.
-fn Heap.scan(edit self, block: u32, window: Window) {
-  holds_copies = @census.ranks[block] == settled
-  end = @space.end_of(block)
-  var address = @space.start_of(block)
-  while address < end {
-    header = @space.words[address]
-    if holds_copies or object.has(header, marked) {
-      for slot in address + 1..address + 1 + object.ref_count(header) {
-        target = @space.words[slot]
-        if target == null { continue }
-        if @census.ranks[@space.block_of(target)] < window.end {
-          @space.words[slot] = @space.words[target]
-        }
-      }
-    }
-
-    address += object.size(header)
   }
 }

@@ -6,11 +6,13 @@ pub module
 part collect
 
 import ./collector/budget as budgets { word_bytes }
-import ./collector/census { Census, Tally, settled }
+import ./collector/census { Census, Tally }
 import ./collector/marker { Marker }
+import ./collector/notes { Notes }
 import ./collector/object { marked, null }
+import ./collector/repair
 import ./collector/space { Space }
-import ./collector/window { window_size }
+import ./collector/window { Window, window_size }
 
 pub type BlockBytes = budgets.BlockBytes
 
@@ -31,6 +33,7 @@ pub type Heap {
   roots: List<u32>,
   census: Census,
   marker: Marker,
+  notes: Notes,
   // This goes up whenever objects are moved or freed, so that an older Ref can be refused.
   epoch: Int = 0,
 }
@@ -57,6 +60,7 @@ pub fn Heap.new(limit_bytes: Int, options: Options = Options {}) -> Heap fails B
     roots: List.filled(budget.root_count, null),
     census: Census.new(budget.block_count),
     marker: Marker.new(budget),
+    notes: Notes.new(budget.notes_bytes, budget.block_count),
   }
 }
 

@@ -108,6 +108,44 @@ test "a heap that's all garbage needs no pass, and its memory comes back blank" 
   expect heap.ref(fresh, each(0..3)) is none and heap.payload(fresh).all(word => word == 0)
 }
 
+// Each of the first 13 blocks is referred to from the next, and so needs a chunk of notes.
+fn rescans_with(chunks: Size) -> Int {
+  var heap = small_heap(15, notes_bytes: chunks * 64)
+  numbers = fill_with_list(edit heap, keep_every: 1)
+  heap.collect_watching((between, _) => { expect listed(between) == numbers }).rescans
+}
+
+// A rescan repairs one window, and leaves notes for as many more as there are chunks.
+test rescans_with {
+  13 => 0
+  12 => 1
+  3  => 3
+  1  => 6
+  0  => 13
+}
+
+test "notes that overflow while a copy is scanned also fall back to a rescan" {
+  var heap = small_heap(5, notes_bytes: 64)
+  holder = heap.allocate(3, 12)
+  heap.set_root(0, holder)
+  for i in 0..3 {
+    target = heap.allocate(0, 15)
+    heap.payload(target)[0] = u32(i + 1)
+    heap.set_ref(holder, i, target)
+  }
+
+  var rescanned = List<Bool>()
+  _ = heap.collect_watching((between, pass) => {
+    rescanned.push(pass.rescanned)
+    moved = between.root(0) else panic("the root is set")
+    for i in 0..3 {
+      expect between.ref(moved, i) is some(target) and between.payload(target)[0] == i + 1
+    }
+  })
+
+  expect rescanned == [false, false, true, false]
+}
+
 test "a Ref that was kept across a collection is refused" {
   sim.allow_panics(1)
   is_rooted = each(false, true)

@@ -5,6 +5,7 @@
 
 import ./budget { Budget }
 import ./census { Census }
+import ./notes { Notes }
 import ./object { deferred, marked, null }
 import ./space { Space }
 
@@ -39,21 +40,28 @@ pub fn Marker.new(budget: Budget) -> Marker {
   }
 }
 
-// Marks each live object and counts it in the census. An object's references are followed once.
-pub fn Marker.mark(edit self, roots: [u32], edit space: Space, edit census: Census) {
+// Marks each live object and counts it in the census. An object's references are followed once, and
+// noted if their targets will move before it does.
+pub fn Marker.mark(
+  edit self,
+  roots: [u32],
+  edit space: Space,
+  edit census: Census,
+  edit notes: Notes,
+) {
   for root in roots {
     if root != null { @reach(root, edit space, edit census) }
   }
 
-  @drain(edit space, edit census)
-  while @backlog_count > 0 { @resume_block(edit space, edit census) }
+  @drain(edit space, edit census, edit notes)
+  while @backlog_count > 0 { @resume_block(edit space, edit census, edit notes) }
 }
 
-fn Marker.drain(edit self, edit space: Space, edit census: Census) {
+fn Marker.drain(edit self, edit space: Space, edit census: Census, edit notes: Notes) {
   loop {
     if @depth > 0 {
       @depth -= 1
-      @follow(@stack[@depth], edit space, edit census)
+      @follow(@stack[@depth], edit space, edit census, edit notes)
     } else if @dequeued != @enqueued {
       @mark_next(edit space, edit census)
     } else {
@@ -62,10 +70,19 @@ fn Marker.drain(edit self, edit space: Space, edit census: Census) {
   }
 }
 
-inline fn Marker.follow(edit self, address: Int, edit space: Space, edit census: Census) {
+inline fn Marker.follow(
+  edit self,
+  address: Int,
+  edit space: Space,
+  edit census: Census,
+  edit notes: Notes,
+) {
+  holder_rank = census.ranks[space.block_of(address)]
   for slot in address + 1..address + 1 + object.ref_count(space.words[address]) {
     target = space.words[slot]
     if target == null { continue }
+    rank = census.ranks[space.block_of(target)]
+    if rank < holder_rank { notes.add(rank, u32(slot)) }
     @reach(target, edit space, edit census)
   }
 }
@@ -110,7 +127,7 @@ fn Marker.defer(edit self, address: Int, edit space: Space) {
 }
 
 // Follows the references of the deferred objects in the backlog's first block.
-fn Marker.resume_block(edit self, edit space: Space, edit census: Census) {
+fn Marker.resume_block(edit self, edit space: Space, edit census: Census, edit notes: Notes) {
   block = @backlog[@backlog_start]
   @backlog_start = (@backlog_start + 1) % @backlog.size
   @backlog_count -= 1
@@ -122,8 +139,8 @@ fn Marker.resume_block(edit self, edit space: Space, edit census: Census) {
     header = space.words[address]
     if object.has(header, deferred) {
       space.words[address] = header & ~deferred
-      @follow(address, edit space, edit census)
-      @drain(edit space, edit census)
+      @follow(address, edit space, edit census, edit notes)
+      @drain(edit space, edit census, edit notes)
     }
 
     address += object.size(header)

@@ -2,7 +2,7 @@ import random
 import ./budget { Options }
 import ./census { Tally }
 
-test "marking finds and counts just what's reachable, however small its stack" (seed: u64) {
+test "marking finds, counts and notes just what's reachable, however small its stack" (seed: u64) {
   var rng = random.new(seed)
   budget = Budget.new(32 << 10, Options {
     block_bytes: 128,
@@ -38,9 +38,12 @@ test "marking finds and counts just what's reachable, however small its stack" (
 
   var census = Census.new(budget.block_count), marker = Marker.new(budget)
   census.begin(space.filled_blocks())
-  marker.mark(roots, edit space, edit census)
+  var notes = Notes.new(16 << 10, budget.block_count)
+  notes.restart(census.tallies().size)
+  marker.mark(roots, edit space, edit census, edit notes)
 
   var expected = space.filled_blocks().map(block => Tally { block })
+  var expected_notes = List.filled(expected.size, List<u32>())
   for address, size in sizes {
     expect object.has(space.words[address], marked) == reachable.has(address)
     expect not object.has(space.words[address], deferred)
@@ -48,8 +51,16 @@ test "marking finds and counts just what's reachable, however small its stack" (
       edit tally = expected[address / 32]
       tally.live_words += size
       tally.largest_words = max(tally.largest_words, size)
+      for i, target in targets[address] {
+        if target / 32 < address / 32 { expected_notes[target / 32].push(address + 1 + u32(i)) }
+      }
     }
   }
 
   expect census.tallies() == expected
+  for rank, slots in expected_notes {
+    var noted = List<u32>()
+    notes.drain(rank, some_slots => noted.extend(some_slots))
+    expect noted.sorted() == slots
+  }
 }

@@ -9,6 +9,9 @@ type Shift = Int where 0 <= it <= 15
 // The memory that's left to place objects in: whole blocks, and words at the end of the open one.
 pub data Spare { blocks: Size, room: Size }
 
+// A place among the filled blocks: which of them, and how many words into it.
+pub data Position { index: Size = 0, offset: Size = 0 }
+
 pub type Space {
   pub words: List<u32>,
   pub readonly block_words: Size,
@@ -56,6 +59,12 @@ pub fn Space.filled_blocks(self) -> [u32] { @filled[..@filled_count] }
 pub fn Space.room(self) -> Int { @end - @top }
 
 pub fn Space.spare(self) -> Spare { Spare { blocks: @free_count, room: @room() } }
+
+// Every object that's placed from now on comes at or after this position.
+pub fn Space.position(self) -> Position {
+  block = @filled_blocks().last() else return Position {}
+  Position { index: @filled_count - 1, offset: @top - @start_of(block) }
+}
 
 // Returns the address for an object of `size` words. It takes a free block if the open one is too
 // full, so the caller has to know that there is one.

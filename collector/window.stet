@@ -6,6 +6,9 @@
 import ./census { Tally }
 import ./space { Spare }
 
+// The blocks that one pass evacuates, as a range of ranks.
+pub data Window { start: Size, end: Size }
+
 // How many of the waiting blocks, from the first, have survivors that are sure to fit in `spare`.
 pub fn window_size(waiting: [Tally], spare: Spare, block_words: Size) -> Int {
   var left = spare

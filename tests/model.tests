@@ -5,6 +5,9 @@ import random { Rng }
 
 const root_count = 6
 
+// This is more than a note for each word of the largest heap here.
+const ample_notes_bytes = 32 << 10
+
 data Node { targets: List<Int?>, payload: List<u32> }
 
 fn Node.bytes(self) -> Int { 4 * (1 + @targets.size + @payload.size) }
@@ -113,7 +116,7 @@ fn mutate(edit heap: Heap, edit graph: Graph, edit rng: Rng) {
 
 fn random_heap(edit rng: Rng) -> Heap {
   block_bytes = 16 << rng.below(5)
-  notes_bytes = [0, 64, 256, 1024, 32 << 10][rng.below(5)]
+  notes_bytes = [0, 64, 256, 1024, ample_notes_bytes][rng.below(5)]
   options = Options {
     block_bytes,
     reserve_bytes: block_bytes * [1, 1, 2, 5][rng.below(4)],
@@ -144,6 +147,7 @@ fn collect_both(edit heap: Heap, edit graph: Graph) {
   expect report.passes == passes and report.freed_blocks == blocks_before - blocks_after
   expect report.live_bytes == graph.nodes.values().sum(node => node.bytes())
   expect copied_bytes == report.live_bytes
+  if budget.notes_bytes == ample_notes_bytes { expect report.rescans == 0 }
 }
 
 test "after every pass, the heap holds what a plain graph does" (seed: u64) {
