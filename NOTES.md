@@ -14,3 +14,7 @@
 4. When the notes overflow, the collector rescans, and I get the same heap as if they hadn't.
 5. After each pass, no live reference points into a released block.
 6. The report gives the passes that were made and the true peak memory, notes included.
+
+## Other rules
+- The limit counts the bytes that the heap asks its host for. The host's allocator may round each of
+  the heap's 11 arrays up by as much as a page, and that isn't counted.

@@ -12,6 +12,8 @@ pub data Pass {
   copied_bytes: Int,
   // The window's notes had overflowed, so every live object was looked at.
   rescanned: Bool,
+  // The most memory that was in use at once during the pass, counted as in Report.
+  peak_bytes: Int,
 }
 
 // What a whole collection did.
@@ -22,6 +24,9 @@ pub data Report {
   live_bytes: Int = 0,
   // How many more blocks are free than before.
   freed_blocks: Int = 0,
+  // The most memory that was in use at once: whole blocks, whole chunks of notes, and all of
+  // `budget.table_bytes()`.
+  peak_bytes: Int = 0,
 }
 
 // Frees every object that the roots don't reach, and packs the rest together. Every Ref from before
@@ -41,7 +46,7 @@ pub fn Heap.collect_watching(edit self, after_pass: fn(Heap, Pass)) -> Report {
   @notes.restart(@census.tallies().size)
   @marker.mark(@roots, edit @space, edit @census, edit @notes)
 
-  var report = Report { live_bytes: live_bytes(@census.tallies()) }
+  var report = Report { live_bytes: live_bytes(@census.tallies()), peak_bytes: @take_peak_bytes() }
   @release_dead_blocks()
 
   var start = 0
@@ -50,6 +55,7 @@ pub fn Heap.collect_watching(edit self, after_pass: fn(Heap, Pass)) -> Report {
     pass = @evacuate(window)
     report.passes += 1
     report.rescans += Int(pass.rescanned)
+    report.peak_bytes = max(report.peak_bytes, pass.peak_bytes)
     after_pass(self, pass)
     start = window.end
   }
@@ -59,6 +65,13 @@ pub fn Heap.collect_watching(edit self, after_pass: fn(Heap, Pass)) -> Report {
 }
 
 fn live_bytes(tallies: [Tally]) -> Int { tallies.sum(tally => Int(tally.live_words)) * word_bytes }
+
+// The peak of a marking or a pass, which calls this just before it releases blocks. It's exact
+// because neither adds or frees a note until it has taken all the blocks that it needs.
+fn Heap.take_peak_bytes(edit self) -> Int {
+  used_blocks = @budget.block_count - @space.free_count
+  used_blocks * @budget.block_bytes + @notes.take_peak_bytes() + @budget.table_bytes()
+}
 
 // A block with no survivors needs no pass, and releasing it first makes the windows larger.
 fn Heap.release_dead_blocks(edit self) {
@@ -94,6 +107,7 @@ fn Heap.evacuate(edit self, window: Window) -> Pass {
     repair.by_notes(edit @space, edit @notes, @census, window, first_copy)
   }
 
+  peak_bytes = @take_peak_bytes()
   var released_blocks = 0
   for rank in window.start..window.end {
     tally = @census.tallies()[rank]
@@ -106,6 +120,7 @@ fn Heap.evacuate(edit self, window: Window) -> Pass {
     released_blocks,
     copied_bytes: live_bytes(@census.tallies()[window.start..window.end]),
     rescanned,
+    peak_bytes,
   }
 }
 

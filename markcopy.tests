@@ -11,7 +11,7 @@ fn small_heap(block_count: Int, notes_bytes: Size = 0) -> Heap {
     mark_stack_size: 8,
   }
 
-  heap = Heap.new(1024 + 64 + notes_bytes + block_count * (64 + 36), options)
+  heap = Heap.new(1024 + 64 + notes_bytes + block_count * (64 + 40), options)
   expect heap.budget.block_count == block_count
   heap
 }
@@ -144,6 +144,27 @@ test "notes that overflow while a copy is scanned also fall back to a rescan" {
   })
 
   expect rescanned == [false, false, true, false]
+}
+
+test "the peak counts the window's copies and the notes" {
+  var heap = small_heap(15, notes_bytes: 20 * 64)
+  expect heap.collect().peak_bytes == heap.budget.table_bytes()
+  _ = fill_with_list(edit heap, keep_every: 1)
+  expect heap.collect().peak_bytes == heap.budget.table_bytes() + 15 * 64 + 13 * 64
+  heap.set_root(0, none)
+  expect heap.collect().peak_bytes == heap.budget.table_bytes() + 14 * 64
+}
+
+test "the budget accounts for every byte that a heap asks its host for" {
+  limit = each(15_000, 20_000, 1 << 20)
+  options = Options { block_bytes: each(16, 4096) }
+  budget = Budget.new(limit, options)
+  taken = sim.bytes_allocated(() => { _ = Heap.new(limit, options) })
+
+  // A list may be given room for four items when it has fewer, which the record's allowance covers.
+  if budget.block_count >= 4 { expect taken == budget.total_bytes() - budgets.record_bytes }
+  with_record = sim.bytes_allocated(() => { _ = Box.of(Heap.new(limit, options)) })
+  expect taken < with_record <= budget.total_bytes()
 }
 
 test "a Ref that was kept across a collection is refused" {

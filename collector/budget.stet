@@ -9,10 +9,11 @@ pub const max_limit_bytes = word_bytes << 32
 // Notes are handed out in chunks of this size.
 pub const chunk_bytes = 64
 
-// What the tables of space, census, marker and notes hold for each block, all together.
-const table_bytes_per_block = 36
+// What the tables hold for each block: 12 bytes in Space, 16 in Census, 8 in Marker and 4 in Notes.
+const table_bytes_per_block = 40
 
-// An allowance for the Heap record itself, which holds counters and the headers of its lists.
+// An allowance for the Heap record itself, which holds counters and the headers of its lists, and
+// for the few bytes that a very short list is rounded up by.
 pub const record_bytes = 1024
 
 // An object's header has two counts of 15 bits, so a block holds at most 2^15 words.

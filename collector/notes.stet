@@ -16,6 +16,7 @@ pub type Notes {
   heads: List<u32>,
   free_head: u32,
   used_chunks: Size = 0,
+  peak_chunks: Size = 0,
   horizon: Size = 0,
 }
 
@@ -36,7 +37,10 @@ pub fn Notes.restart(edit self, rank_count: Size) {
 // Whether no note has been lost for any block before `rank`.
 pub fn Notes.are_complete_before(self, rank: Size) -> Bool { rank <= @horizon }
 
-pub fn Notes.used_bytes(self) -> Int { @used_chunks * chunk_bytes }
+// The most that the notes have taken up since the last call.
+pub fn Notes.take_peak_bytes(edit self) -> Int {
+  replace(edit @peak_chunks, @used_chunks) * chunk_bytes
+}
 
 // Notes that `slot` refers to the block with this rank, unless that's beyond the horizon.
 pub inline fn Notes.add(edit self, rank: u32, slot: u32) {
@@ -60,6 +64,7 @@ fn Notes.add_chunk(edit self, rank: u32) -> Bool {
   @pool[start] = @heads[rank]
   @heads[rank] = start + 1
   @used_chunks += 1
+  @peak_chunks = max(@peak_chunks, @used_chunks)
   true
 }
 

@@ -31,19 +31,38 @@ fn Graph.drop_garbage(edit self) {
   @nodes.retain((id, _) => live.has(id))
 }
 
-// How many blocks the nodes fill, when they're packed in order.
-fn Graph.blocks_needed(self, block_bytes: Int) -> Int {
-  var blocks = 0, room = 0
-  for _, node in @nodes {
+// Which block each node is in, counting from 0, when they're packed in order.
+fn Graph.packing(self, block_bytes: Int) -> Map<Int, Int> {
+  var blocks = Map<Int, Int>(), block = -1, room = 0
+  for id, node in @nodes {
     if node.bytes() > room {
-      blocks += 1
+      block += 1
       room = block_bytes
     }
 
+    blocks[id] = block
     room -= node.bytes()
   }
 
   blocks
+}
+
+fn Graph.blocks_needed(self, block_bytes: Int) -> Int {
+  (@packing(block_bytes).values().last() else -1) + 1
+}
+
+// What complete notes take up while the `waiting` blocks are yet to move. Each needs a note for
+// every reference from a later block or from one that has moved, and 15 notes take 64 bytes.
+fn Graph.notes_needed(self, packing: Map<Int, Int>, waiting: [Int]) -> Int {
+  var counts = Map<Int, Int>()
+  for id, node in @nodes {
+    for target in node.targets {
+      (from, to) = (packing[id], packing[target else continue])
+      if waiting.has(to) and (from > to or not waiting.has(from)) { counts.increment(to) }
+    }
+  }
+
+  counts.values().sum(count => count.ceil_div(15) * 64)
 }
 
 // Checks that the roots reach the same shape and contents in both, and that no reference on the way
@@ -125,21 +144,34 @@ fn random_heap(edit rng: Rng) -> Heap {
     mark_stack_size: [0, 2, 16][rng.below(3)],
   }
 
-  Heap.new(1200 + notes_bytes + rng.between(6, 30) * (block_bytes + 36), options)
+  Heap.new(1200 + notes_bytes + rng.between(6, 30) * (block_bytes + 40), options)
 }
 
 fn collect_both(edit heap: Heap, edit graph: Graph) {
   budget = heap.budget
   blocks_before = graph.blocks_needed(budget.block_bytes)
+  packing = graph.packing(budget.block_bytes)
   graph.drop_garbage()
   blocks_after = graph.blocks_needed(budget.block_bytes)
 
+  var waiting = Set.of(graph.nodes.map((id, _) => packing[id])).keys()
+  var notes = graph.notes_needed(packing, waiting)
+  var peak_without_notes = budget.table_bytes() + blocks_before * budget.block_bytes
+  var peak = peak_without_notes + notes, most_notes = notes
   var passes = 0, copied_bytes = 0
   report = heap.collect_watching((between, pass) => {
     _ = expect_same(between, graph)
     expect between.free_blocks() >= budget.reserve_blocks
     passes += 1
     copied_bytes += pass.copied_bytes
+
+    used_blocks = budget.block_count - between.free_blocks() + pass.released_blocks
+    in_use = budget.table_bytes() + used_blocks * budget.block_bytes
+    waiting.remove_range(0, pass.released_blocks)
+    notes_before = replace(edit notes, graph.notes_needed(packing, waiting))
+    peak = max(peak, in_use + max(notes_before, notes))
+    peak_without_notes = max(peak_without_notes, in_use)
+    most_notes = max(most_notes, notes)
   })
 
   _ = expect_same(heap, graph)
@@ -147,6 +179,12 @@ fn collect_both(edit heap: Heap, edit graph: Graph) {
   expect report.passes == passes and report.freed_blocks == blocks_before - blocks_after
   expect report.live_bytes == graph.nodes.values().sum(node => node.bytes())
   expect copied_bytes == report.live_bytes
+  expect (report.rescans > 0) == (most_notes > budget.notes_bytes)
+  expect peak_without_notes
+    <= report.peak_bytes
+    <= min(peak, peak_without_notes + budget.notes_bytes)
+  expect report.peak_bytes <= budget.limit_bytes
+  if report.rescans == 0 { expect report.peak_bytes == peak }
   if budget.notes_bytes == ample_notes_bytes { expect report.rescans == 0 }
 }
 
