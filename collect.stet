@@ -128,7 +128,7 @@ fn Heap.evacuate(edit self, window: Window) -> Pass {
 fn copy_survivors(edit space: Space, tally: Tally) {
   var from = space.start_of(tally.block), left = Int(tally.live_words)
   while left > 0 {
-    header = space.words[from]
+    header = space.header_in_walk(from)
     size = object.size(header)
     if object.has(header, marked) {
       to = space.place(size)

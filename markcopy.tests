@@ -146,6 +146,28 @@ test "notes that overflow while a copy is scanned also fall back to a rescan" {
   expect rescanned == [false, false, true, false]
 }
 
+// Its references overflow the mark stack, and fill many of a scan's batches.
+test "the largest possible array keeps all of its items" {
+  var heap =
+    Heap.new(2 << 20, Options { block_bytes: 128 << 10, notes_bytes: each(0, 4096, 1 << 19) })
+  array = heap.allocate(32_767, 0)
+  heap.set_root(0, array)
+  for i in 0..32_767 {
+    _ = heap.allocate(0, i % 3)
+    item = heap.allocate(1, 1)
+    heap.payload(item)[0] = u32(i)
+    heap.set_ref(item, 0, array)
+    heap.set_ref(array, i, item)
+  }
+
+  expect heap.collect().live_bytes == (128 << 10) + 32_767 * 12
+  moved = heap.root(0) else panic("the root is set")
+  for i in 0..32_767 {
+    item = heap.ref(moved, i) else panic("every item is set")
+    expect heap.payload(item) == [u32(i)] and heap.ref(item, 0) == moved
+  }
+}
+
 test "the peak counts the window's copies and the notes" {
   var heap = small_heap(15, notes_bytes: 20 * 64)
   expect heap.collect().peak_bytes == heap.budget.table_bytes()

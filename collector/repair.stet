@@ -11,6 +11,9 @@ import ./object { marked, null }
 import ./space { Position, Space }
 import ./window { Window }
 
+// A scan redirects this many slots at a time, so that their cache misses overlap.
+const batch_size = 64
+
 pub fn roots(edit slots: [u32], space: Space, census: Census, window: Window) {
   for edit slot in slots {
     if slot != null and census.ranks[space.block_of(slot)] < window.end { slot = space.words[slot] }
@@ -28,9 +31,7 @@ pub fn by_notes(
   require notes.are_complete_before(window.end)
 
   for rank in window.start..window.end {
-    notes.drain(rank, slots => {
-      for slot in slots { space.words[slot] = space.words[space.words[slot]] }
-    })
+    notes.drain(rank, slots => redirect(edit space.words, slots))
   }
 
   scan_copies(edit space, edit notes, census, window, first_copy)
@@ -74,8 +75,9 @@ fn scan_block(
   holder_rank = census.ranks[block]
   end = space.end_of(block)
   var address = space.start_of(block) + offset
+  var batch = [u32(0); batch_size], batched = 0
   while address < end {
-    header = space.words[address]
+    header = space.header_in_walk(address)
 
     // Copies are all live, and have lost their marks.
     if holder_rank == settled or object.has(header, marked) {
@@ -84,7 +86,9 @@ fn scan_block(
         if target == null { continue }
         rank = census.ranks[space.block_of(target)]
         if rank < window.end {
-          space.words[slot] = space.words[target]
+          batch[batched] = u32(slot)
+          batched = (batched + 1) % batch_size
+          if batched == 0 { redirect(edit space.words, batch) }
         } else if rank < holder_rank {
           notes.add(rank, u32(slot))
         }
@@ -93,4 +97,10 @@ fn scan_block(
 
     address += object.size(header)
   }
+
+  redirect(edit space.words, batch[..batched])
+}
+
+fn redirect(edit words: [u32], slots: [u32]) {
+  for slot in slots { words[slot] = words[words[slot]] }
 }

@@ -4,6 +4,9 @@
 import ./budget { Budget, word_bytes }
 import ./object { null }
 
+// How far ahead a walk through a block prefetches.
+const lookahead_words = 512
+
 type Shift = Int where 0 <= it <= 15
 
 // The memory that's left to place objects in: whole blocks, and words at the end of the open one.
@@ -51,6 +54,13 @@ pub fn Space.start_of(self, block: Int) -> Int { block << @block_shift }
 // The address just past a block's last object. For a free block, that's its start.
 pub fn Space.end_of(self, block: Int) -> Int {
   if @start_of(block + 1) == @end { @top } else { @start_of(block) + @used_words[block] }
+}
+
+// Reads a header for a loop that walks through a block. Each step of such a walk waits for the last
+// one's size, so the memory further on is fetched meanwhile.
+pub inline fn Space.header_in_walk(self, address: Int) -> u32 {
+  @words.prefetch(address + lookahead_words)
+  @words[address]
 }
 
 pub fn Space.filled_blocks(self) -> [u32] { @filled[..@filled_count] }
