@@ -64,6 +64,9 @@ BadLimit is Shown {
 // Sets the bookkeeping aside, and makes as many blocks as the rest of the limit pays for.
 pub fn Budget.new(limit_bytes: Int, options: Options = Options {}) -> Budget fails BadLimit {
   claim if succeeds { result.limit_bytes == limit_bytes }
+  claim if options == Options {} and 1 << 20 <= limit_bytes <= max_limit_bytes { succeeds }
+
+  // Not even one more block would fit.
   claim if succeeds {
     result.total_bytes() + options.block_bytes + table_bytes_per_block > limit_bytes
   }

@@ -3,6 +3,7 @@
 
 import ./budget { Budget, word_bytes }
 import ./object { null }
+import ./packing { Left, after_object }
 
 // How far ahead a walk through a block prefetches.
 const lookahead_words = 512
@@ -11,6 +12,8 @@ type Shift = Int where 0 <= it <= 15
 
 // The memory that's left to place objects in: whole blocks, and words at the end of the open one.
 pub data Spare { blocks: Size, room: Size }
+
+pub spec fn Spare.left(self) -> Left { Left { blocks: @blocks, room: @room } }
 
 // A place among the filled blocks: which of them, and how many words into it.
 pub data Position { index: Size = 0, offset: Size = 0 }
@@ -68,7 +71,13 @@ pub fn Space.filled_blocks(self) -> [u32] { @filled[..@filled_count] }
 // How many words are left in the open block.
 pub fn Space.room(self) -> Int { @end - @top }
 
-pub fn Space.spare(self) -> Spare { Spare { blocks: @free_count, room: @room() } }
+pub fn Space.spare(self) -> Spare {
+  claim result.left() == @left()
+
+  Spare { blocks: @free_count, room: @room() }
+}
+
+pub spec fn Space.left(self) -> Left { Left { blocks: @free_count, room: @end - @top } }
 
 // Every object that's placed from now on comes at or after this position.
 pub fn Space.position(self) -> Position {
@@ -80,6 +89,7 @@ pub fn Space.position(self) -> Position {
 // full, so the caller has to know that there is one.
 pub inline fn Space.place(edit self, size: Int) -> Int {
   require 1 <= size <= @block_words
+  claim @left() == after_object((old self).left(), size, @block_words)
 
   if size > @room() { @open_block() }
   @top += size

@@ -4,6 +4,7 @@
 // a gap there. The gap is smaller than that object, so each block's largest survivor bounds it.
 
 import ./census { Tally }
+import ./packing { Left, after_block, after_window }
 import ./space { Spare }
 
 // The blocks that one pass evacuates, as a range of ranks.
@@ -11,9 +12,44 @@ pub data Window { start: Size, end: Size }
 
 // How many of the waiting blocks, from the first, have survivors that are sure to fit in `spare`.
 pub fn window_size(waiting: [Tally], spare: Spare, block_words: Size) -> Int {
+  require spare.room <= block_words
+  claim 0 <= result <= waiting.size
+
+  // Whatever objects the tallies stand for, copying them never takes a block that isn't there.
+  claim every survivors: [List<u32>] {
+    if are_tallied(survivors, waiting) {
+      after_window(spare.left(), survivors, result, block_words).blocks >= 0
+    }
+  }
+
+  // Each free block lets at least one more block in, so a collection always makes progress.
+  claim result >= min(spare.blocks, waiting.size)
+
   var left = spare
   for count, tally in waiting {
-    left = least_left(left, tally, block_words) else return count
+    invariant left.blocks >= spare.blocks - count
+    invariant left.room <= block_words
+    invariant every survivors: [List<u32>] {
+      if are_tallied(survivors, waiting) {
+        is_at_least(after_window(spare.left(), survivors, count, block_words), left)
+      }
+    }
+
+    next = least_left(left, tally, block_words) else return count
+    prove every survivors: [List<u32>] {
+      if are_tallied(survivors, waiting) {
+        is_at_least(after_window(spare.left(), survivors, count + 1, block_words), next)
+      }
+    } by {
+      gap_is_bounded(
+        after_window(spare.left(), survivors, count, block_words),
+        survivors[count],
+        tally.largest_words,
+        block_words,
+      )
+    }
+
+    left = next
   }
 
   waiting.size
@@ -32,4 +68,36 @@ fn least_left(spare: Spare, tally: Tally, block_words: Size) -> Spare? {
   // The survivors came from one block, so those that miss the open block all fit in the next.
   surely_placed = max(0, spare.room - tally.largest_words + 1)
   Spare { blocks: spare.blocks - 1, room: block_words - (tally.live_words - surely_placed) }
+}
+
+// Whether each block's survivors could have these sizes.
+spec fn are_tallied(survivors: [List<u32>], tallies: [Tally]) -> Bool {
+  survivors.size == tallies.size and every i, sizes in survivors {
+    sizes.sum() == tallies[i].live_words
+      and every size in sizes { size <= tallies[i].largest_words }
+  }
+}
+
+spec fn is_at_least(actual: Left, estimate: Spare) -> Bool {
+  actual.room >= 0
+    and (actual.blocks > estimate.blocks
+      or (actual.blocks == estimate.blocks and actual.room >= estimate.room))
+}
+
+// A block's survivors open at most one block, and leave a gap that's smaller than the largest of
+// them.
+proof fn gap_is_bounded(before: Left, sizes: [u32], largest: Int, block_words: Int) {
+  require before.room >= 0, sizes.sum() <= block_words, every size in sizes { size <= largest }
+
+  spec left = after_block(before, sizes, block_words)
+  claim if sizes.sum() <= before.room {
+    left.blocks == before.blocks and left.room == before.room - sizes.sum()
+  } else {
+    left.blocks == before.blocks - 1
+      and left.room >= block_words - sizes.sum() + max(0, before.room - largest + 1)
+  }
+
+  if sizes.size > 0 {
+    gap_is_bounded(before, sizes[..sizes.size - 1], largest, block_words)
+  }
 }
