@@ -29,6 +29,8 @@ pub fn window_size(waiting: [Tally], spare: Spare, block_words: Size) -> Int {
   for count, tally in waiting {
     invariant left.blocks >= spare.blocks - count
     invariant left.room <= block_words
+
+    // The estimate never promises more than is really left.
     invariant every survivors: [List<u32>] {
       if are_tallied(survivors, waiting) {
         is_at_least(after_window(spare.left(), survivors, count, block_words), left)
