@@ -27,7 +27,8 @@ pub type Ref { address: u32, epoch: Int }
 
 pub Ref is Equal
 
-pub type Heap {
+// It's unique, since an unnoticed copy would take the whole limit a second time.
+pub unique type Heap {
   pub readonly budget: Budget,
   space: Space,
   roots: List<u32>,
