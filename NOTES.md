@@ -18,3 +18,7 @@
 ## Other rules
 - The limit counts the bytes that the heap asks its host for. The host's allocator may round each of
   the heap's 11 arrays up by as much as a page, and that isn't counted.
+- A block with no survivors is released straight after marking, so a heap that's all garbage takes 0
+  passes.
+- Every collection copies every survivor, and packs them in the order that they were allocated in.
+- A `Ref` that `after_pass` reads expires at the next pass.
