@@ -177,6 +177,18 @@ test "the peak counts the window's copies and the notes" {
   expect heap.collect().peak_bytes == heap.budget.table_bytes() + 14 * 64
 }
 
+test "each pass reports its own peak, which has the whole pool in it if the notes overflowed" {
+  var heap = small_heap(8, notes_bytes: 3 * 64), chunks = List<Int>()
+  _ = fill_with_list(edit heap, keep_every: 1)
+  report = heap.collect_watching((between, pass) => {
+    chunks.push((pass.peak_bytes - between.budget.table_bytes()) / 64 - 8)
+  })
+
+  // Six blocks need a chunk each. The fourth pass rescans, and takes notes for the last two.
+  expect chunks == [3, 2, 1, 2, 2, 1, 0]
+  expect report.peak_bytes == heap.budget.limit_bytes
+}
+
 test "the budget accounts for every byte that a heap asks its host for" {
   limit = each(15_000, 20_000, 1 << 20)
   options = Options { block_bytes: each(16, 4096) }

@@ -1,6 +1,6 @@
 // Runs random programs on a heap and on a plain graph whose nodes never move.
 
-import markcopy { Heap, Options, Ref }
+import markcopy { Budget, Heap, Options, Pass, Ref, Report }
 import random { Rng }
 
 const root_count = 6
@@ -18,6 +18,8 @@ data Graph {
   roots: List<Int?> = List.filled(root_count, none),
   next_id: Int = 0,
 }
+
+fn Graph.bytes(self) -> Int { @nodes.values().sum(node => node.bytes()) }
 
 fn Graph.drop_garbage(edit self) {
   var live = Set<Int>(), waiting = copy @roots
@@ -51,18 +53,81 @@ fn Graph.blocks_needed(self, block_bytes: Int) -> Int {
   (@packing(block_bytes).values().last() else -1) + 1
 }
 
-// What complete notes take up while the `waiting` blocks are yet to move. Each needs a note for
-// every reference from a later block or from one that has moved, and 15 notes take 64 bytes.
-fn Graph.notes_needed(self, packing: Map<Int, Int>, waiting: [Int]) -> Int {
+// What each of the `waiting` blocks needs for its notes, while they're yet to move. That's a note
+// for every reference from a later block or from one that has moved, and 15 notes take 64 bytes.
+fn Graph.notes_needed(self, packing: Map<Int, Int>, waiting: [Int]) -> List<Int> {
   var counts = Map<Int, Int>()
   for id, node in @nodes {
     for target in node.targets {
       (from, to) = (packing[id], packing[target else continue])
-      if waiting.has(to) and (from > to or not waiting.has(from)) { counts.increment(to) }
+      if from > to or not waiting.has(from) { counts.increment(to) }
     }
   }
 
-  counts.values().sum(count => count.ceil_div(15) * 64)
+  waiting.map(block => (counts.get(block) else 0).ceil_div(15) * 64)
+}
+
+// Works out what a collection has to report. All that it takes from the heap is each window's size.
+type Forecast {
+  budget: Budget,
+  live: Graph,
+  // Which block each node was in when the collection began.
+  packing: Map<Int, Int>,
+  // The blocks whose survivors are yet to move. The first `noted` of them have all their notes.
+  waiting: List<Int>,
+  noted: Int = 0,
+  notes_bytes: Int = 0,
+  report: Report = Report {},
+}
+
+fn Forecast.after_marking(graph: Graph, budget: Budget) -> Forecast {
+  var live = copy graph
+  live.drop_garbage()
+  packing = graph.packing(budget.block_bytes)
+  waiting = Set.of(live.nodes.map((id, _) => packing[id])).keys()
+  blocks_before = graph.blocks_needed(budget.block_bytes)
+
+  var forecast = Forecast { budget, live, packing, waiting }
+  most_notes = forecast.take_notes(waiting.size)
+  forecast.report = Report {
+    live_bytes: live.bytes(),
+    freed_blocks: blocks_before - live.blocks_needed(budget.block_bytes),
+    peak_bytes: budget.table_bytes() + blocks_before * budget.block_bytes + most_notes,
+  }
+
+  forecast
+}
+
+// Keeps notes for as many of the next `count` blocks as fit. Returns the most that the notes took
+// up meanwhile, which is the whole pool if they overflowed.
+fn Forecast.take_notes(edit self, count: Int) -> Int {
+  needed = @live.notes_needed(@packing, @waiting)
+  most = max(@notes_bytes, min(needed[..count].sum(), @budget.notes_bytes))
+  @noted = count
+  while needed[..@noted].sum() > @budget.notes_bytes { @noted -= 1 }
+  @notes_bytes = needed[..@noted].sum()
+  most
+}
+
+fn Forecast.moved(self) -> Graph {
+  var moved = copy @live
+  moved.nodes.retain((id, _) => not @waiting.has(@packing[id]))
+  moved
+}
+
+fn Forecast.next_pass(edit self, released_blocks: Int) -> Pass {
+  (old_blocks, bytes_before) = (@waiting.size, @moved().bytes())
+  @waiting.remove_range(0, released_blocks)
+  moved = @moved()
+  rescanned = released_blocks > @noted
+  most_notes = @take_notes(if rescanned { @waiting.size } else { @noted - released_blocks })
+  blocks = old_blocks + moved.blocks_needed(@budget.block_bytes)
+  peak_bytes = @budget.table_bytes() + blocks * @budget.block_bytes + most_notes
+
+  @report.passes += 1
+  @report.rescans += Int(rescanned)
+  @report.peak_bytes = max(@report.peak_bytes, peak_bytes)
+  Pass { released_blocks, copied_bytes: moved.bytes() - bytes_before, rescanned, peak_bytes }
 }
 
 // Checks that the roots reach the same shape and contents in both, and that no reference on the way
@@ -149,42 +214,19 @@ fn random_heap(edit rng: Rng) -> Heap {
 
 fn collect_both(edit heap: Heap, edit graph: Graph) {
   budget = heap.budget
-  blocks_before = graph.blocks_needed(budget.block_bytes)
-  packing = graph.packing(budget.block_bytes)
+  var forecast = Forecast.after_marking(graph, budget)
   graph.drop_garbage()
-  blocks_after = graph.blocks_needed(budget.block_bytes)
-
-  var waiting = Set.of(graph.nodes.map((id, _) => packing[id])).keys()
-  var notes = graph.notes_needed(packing, waiting)
-  var peak_without_notes = budget.table_bytes() + blocks_before * budget.block_bytes
-  var peak = peak_without_notes + notes, most_notes = notes
-  var passes = 0, copied_bytes = 0
   report = heap.collect_watching((between, pass) => {
     _ = expect_same(between, graph)
     expect between.free_blocks() >= budget.reserve_blocks
-    passes += 1
-    copied_bytes += pass.copied_bytes
-
-    used_blocks = budget.block_count - between.free_blocks() + pass.released_blocks
-    in_use = budget.table_bytes() + used_blocks * budget.block_bytes
-    waiting.remove_range(0, pass.released_blocks)
-    notes_before = replace(edit notes, graph.notes_needed(packing, waiting))
-    peak = max(peak, in_use + max(notes_before, notes))
-    peak_without_notes = max(peak_without_notes, in_use)
-    most_notes = max(most_notes, notes)
+    expected = forecast.next_pass(pass.released_blocks)
+    expect pass == expected
   })
 
   _ = expect_same(heap, graph)
-  expect heap.free_blocks() == budget.block_count - blocks_after
-  expect report.passes == passes and report.freed_blocks == blocks_before - blocks_after
-  expect report.live_bytes == graph.nodes.values().sum(node => node.bytes())
-  expect copied_bytes == report.live_bytes
-  expect (report.rescans > 0) == (most_notes > budget.notes_bytes)
-  expect peak_without_notes
-    <= report.peak_bytes
-    <= min(peak, peak_without_notes + budget.notes_bytes)
+  expect heap.free_blocks() == budget.block_count - graph.blocks_needed(budget.block_bytes)
+  expect forecast.waiting.is_empty() and report == forecast.report
   expect report.peak_bytes <= budget.limit_bytes
-  if report.rescans == 0 { expect report.peak_bytes == peak }
   if budget.notes_bytes == ample_notes_bytes { expect report.rescans == 0 }
 }
 
