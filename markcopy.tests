@@ -1,5 +1,9 @@
+import random
 import sim
 import tasks
+
+// A heap of 20 small blocks can't need this many notes.
+const ample_notes_bytes = 4096
 
 // A heap of `block_count` blocks of 16 words, of which one is the reserve.
 fn small_heap(block_count: Int, notes_bytes: Size = 0) -> Heap {
@@ -166,6 +170,93 @@ test "the largest possible array keeps all of its items" {
     item = heap.ref(moved, i) else panic("every item is set")
     expect heap.payload(item) == [u32(i)] and heap.ref(item, 0) == moved
   }
+}
+
+// Fills the heap with objects of all sizes that refer to each other at random. Each one's payload
+// begins with a serial number, from `first` up.
+fn fill_with_tangle(edit heap: Heap, seed: u64, first: u32) {
+  var rng = random.new(seed), serial = first
+  var known = List.filled_by(heap.budget.root_count, i => heap.root(i))
+  loop {
+    ref_count = rng.between(1, 4)
+    payload_words = if rng.chance(0.1) { rng.between(1, 15 - ref_count) } else { 1 }
+    node = heap.allocate(ref_count, payload_words) catch :full { break }
+    heap.payload(node)[0] = serial
+    serial += 1
+    known.push(node)
+  }
+
+  for holder in known.filter_map(ref => ref) {
+    for i in 0..heap.ref_count(holder) {
+      if rng.chance(0.7) { heap.set_ref(holder, i, known[rng.below(known.size)]) }
+    }
+  }
+
+  for i in 0..heap.budget.root_count {
+    if rng.chance(0.7) { heap.set_root(i, known[rng.below(known.size)]) }
+  }
+}
+
+// The serial numbers as they lie in memory, from the block that was filled first.
+fn serials(heap: Heap) -> List<u32> {
+  var found = List<u32>()
+  for block in heap.space.filled_blocks() {
+    var address = heap.space.start_of(block)
+    while address < heap.space.end_of(block) {
+      header = heap.space.words[address]
+      found.push(heap.space.words[address + 1 + object.ref_count(header)])
+      address += object.size(header)
+    }
+  }
+
+  found
+}
+
+fn reachable_serials(heap: Heap) -> List<u32> {
+  var found = Set<Ref>(), waiting = List.filled_by(heap.budget.root_count, i => heap.root(i))
+  while waiting.pop() is some(next) {
+    ref = next else continue
+    if found.has(ref) { continue }
+    found.add(ref)
+    for i in 0..heap.ref_count(ref) { waiting.push(heap.ref(ref, i)) }
+  }
+
+  found.map(ref => heap.payload(ref)[0])
+}
+
+test "survivors lie in the order that they were allocated in" (seed: u64) {
+  var heap = small_heap(20, notes_bytes: each(0, 128, ample_notes_bytes))
+  for round in 0..3 {
+    fill_with_tangle(edit heap, seed +% u64(round), first: u32(round * 1000))
+    survivors = reachable_serials(heap).sorted()
+    _ = heap.collect()
+    expect serials(heap) == survivors
+  }
+}
+
+// The roots, and the words that are in use in each block.
+data Layout { roots: List<u32>, blocks: List<List<u32>> }
+
+fn layouts_by_pass(seed: u64, notes_bytes: Size) -> List<Layout> {
+  var heap = small_heap(20, notes_bytes), layouts = List<Layout>()
+  for round in 0..3 {
+    fill_with_tangle(edit heap, seed +% u64(round), first: u32(round * 1000))
+    report = heap.collect_watching((between, _) => {
+      space = between.space
+      blocks =
+        List.filled_by(20, block => copy space.words[space.start_of(block)..space.end_of(block)])
+      layouts.push(Layout { roots: between.roots, blocks })
+    })
+
+    if notes_bytes == ample_notes_bytes { expect report.rescans == 0 }
+  }
+
+  layouts
+}
+
+test "after every pass, notes that overflow leave the same words as ample ones" (seed: u64) {
+  expected = layouts_by_pass(seed, ample_notes_bytes)
+  for chunks in [0, 1, 3, 8] { expect layouts_by_pass(seed, chunks * 64) == expected }
 }
 
 test "the peak counts the window's copies and the notes" {
