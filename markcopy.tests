@@ -1,4 +1,5 @@
 import random
+import runtime
 import sim
 import tasks
 
@@ -292,23 +293,69 @@ test "the budget accounts for every byte that a heap asks its host for" {
   expect taken < with_record <= budget.total_bytes()
 }
 
-test "a Ref that was kept across a collection is refused" {
+// The message that `misuse` panics with, or none if it's allowed.
+fn refusal(misuse: fn() fails BadLimit | NoRoom) -> Text? {
   sim.allow_panics(1)
-  is_rooted = each(false, true)
-  expect tasks.isolated(() => {
+  tasks.isolated(() => misuse()) catch tasks.StopReport(_) { return runtime.last_stop()?.message }
+  none
+}
+
+const bad_ref = "a Ref was kept across a collection: read it again from a root"
+
+// Each place where a heap is given a Ref.
+type Use = set_root | ref_count | ref | set_ref_holder | set_ref_target | payload | block_of
+
+// `good` and `tried` both have a reference.
+fn Use.apply(self, edit heap: Heap, good: Ref, tried: Ref) {
+  match self {
+    :set_root => heap.set_root(1, tried)
+    :ref_count => _ = heap.ref_count(tried)
+    :ref => _ = heap.ref(tried, 0)
+    :set_ref_holder => heap.set_ref(tried, 0, good)
+    :set_ref_target => heap.set_ref(good, 0, tried)
+    :payload => _ = heap.payload(tried).size
+    :block_of => _ = heap.block_of(tried)
+  }
+}
+
+test "a Ref that was kept across a collection is refused" {
+  (is_rooted, use) = (each(false, true), each(Use.all))
+  message = refusal(() => {
     var heap = small_heap(2)
     stale = heap.allocate(1, 0)
     if is_rooted { heap.set_root(0, stale) }
     _ = heap.collect()
-    heap.set_root(1, stale)
-  }) fails tasks.StopReport { .. }
+    fresh = heap.allocate(1, 0)
+    use.apply(edit heap, fresh, stale)
+  })
+
+  expect message == bad_ref
+}
+
+test "a Ref that's read after a pass lasts just until the next one" {
+  read_at = each(0..4)
+  used_at = each(read_at..4)
+  message = refusal(() => {
+    var heap = small_heap(5), kept = List<Ref>()
+    _ = fill_with_list(edit heap, keep_every: 1)
+    _ = heap.collect_watching((between, _) => {
+      kept.push(between.root(0) else panic("the root is set"))
+      if kept.size == used_at + 1 { _ = between.ref_count(kept[read_at]) }
+    })
+
+    // No pass follows the last, so what it read is still good.
+    expect kept.size == 4 and heap.root(0) == kept[3]
+  })
+
+  if used_at == read_at { expect message is none } else { expect message == bad_ref }
 }
 
 test "a reference can't be written over the payload" {
-  sim.allow_panics(1)
-  expect tasks.isolated(() => {
+  message = refusal(() => {
     var heap = small_heap(2)
     holder = heap.allocate(1, 1)
     heap.set_ref(holder, 1, holder)
-  }) fails tasks.StopReport { .. }
+  })
+
+  expect message == "the object has no reference with that index"
 }
