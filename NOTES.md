@@ -6,6 +6,9 @@
   split a longer array into pieces.
 - **Is the peak what's in use, or what was taken from the host?** Here it's the most that's in use
   at one instant. The heap takes all of its memory when it's made, and gives that figure separately.
+- **May the package ask for `Random`?** Two heaps that were made alike can't be told apart without
+  something from outside, so `Heap.new` draws a random number, and each program has to grant that.
+  The other way is for callers to number their heaps, which fails silently if they forget.
 
 ## What must always hold
 1. A collection never loses or changes anything that I can still reach, and it frees all the rest.

@@ -17,7 +17,9 @@ live, and a dot is a free block. These are some of its rows:
     pass 10 ███████████████████████████████████████···················▃·█
 
 ## Using it
-In your project, run `stet add DIR local/markcopy`, where DIR is this folder.
+In your project, run `stet add DIR local/markcopy`, where DIR is this folder. Then write
+`may use Random` below its entry in your package.stet. Each heap draws one random number, by which it
+tells its own `Ref`s from another heap's.
 
 ```stet
 import local/markcopy { Heap, Ref }
@@ -99,5 +101,4 @@ stacks down to the smallest. It checks that:
 - a collection rescans just when its notes don't fit, and gives the same result
 - the report is right. The peak is compared exactly when the notes fit, and with bounds when they don't.
 
-Indexes, arithmetic and expired `Ref`s are checked at run time. Using a `Ref` with another heap isn't
-detected.
+Indexes, arithmetic, and `Ref`s that are expired or from another heap are checked at run time.

@@ -21,8 +21,7 @@ pub type Budget = budgets.Budget
 pub type BadLimit = budgets.BadLimit
 
 // Refers to an object until the next collection, which moves it. Using the Ref after that panics,
-// so keep what you need in a root, and read it again. Nothing ties a Ref to one heap, so use it
-// only with the heap that it came from.
+// so keep what you need in a root, and read it again. Using it with another heap panics too.
 pub type Ref { address: u32, epoch: Int }
 
 pub Ref is Equal
@@ -36,7 +35,7 @@ pub unique type Heap {
   marker: Marker,
   notes: Notes,
   // This goes up whenever objects are moved or freed, so that an older Ref can be refused.
-  epoch: Int = 0,
+  epoch: Int,
 }
 
 pub type NoRoom = full | larger_than_block
@@ -51,7 +50,8 @@ NoRoom is Shown {
 }
 
 // Takes all the memory that the heap will ever use, which is at most `limit_bytes`.
-pub fn Heap.new(limit_bytes: Int, options: Options = Options {}) -> Heap fails BadLimit {
+pub fn Heap.new(limit_bytes: Int, options: Options = Options {}) -> Heap fails BadLimit
+    uses Random {
   claim if succeeds { result.budget.total_bytes() <= limit_bytes }
 
   budget = Budget.new(limit_bytes, options)
@@ -62,8 +62,13 @@ pub fn Heap.new(limit_bytes: Int, options: Options = Options {}) -> Heap fails B
     census: Census.new(budget.block_count),
     marker: Marker.new(budget),
     notes: Notes.new(budget.notes_bytes, budget.block_count),
+    epoch: first_epoch(),
   }
 }
+
+// It's random, so that the test for an expired Ref also refuses another heap's, but for one chance
+// in 2^62.
+fn first_epoch() -> Int { Random.below(1 << 62) }
 
 // Makes an object whose references are none and whose payload is zeros. It takes 4 bytes for each
 // of those, and 4 for a header. This never collects, so if the heap is full, collect and try again.
@@ -138,7 +143,7 @@ pub fn Heap.free_blocks(self) -> Int { @space.free_count }
 
 fn Heap.address_of(self, ref: Ref) -> Int {
   if ref.epoch != @epoch {
-    panic("a Ref was kept across a collection: read it again from a root")
+    panic("a Ref is from another heap, or was kept across a collection")
   }
 
   ref.address

@@ -285,11 +285,14 @@ test "the budget accounts for every byte that a heap asks its host for" {
   limit = each(15_000, 20_000, 1 << 20)
   options = Options { block_bytes: each(16, 4096) }
   budget = Budget.new(limit, options)
-  taken = sim.bytes_allocated(() => { _ = Heap.new(limit, options) })
+
+  // The test runner allocates to follow a port's call, and a new heap makes one.
+  runners = sim.bytes_allocated(() => { _ = first_epoch() })
+  taken = sim.bytes_allocated(() => { _ = Heap.new(limit, options) }) - runners
 
   // A list may be given room for four items when it has fewer, which the record's allowance covers.
   if budget.block_count >= 4 { expect taken == budget.total_bytes() - budgets.record_bytes }
-  with_record = sim.bytes_allocated(() => { _ = Box.of(Heap.new(limit, options)) })
+  with_record = sim.bytes_allocated(() => { _ = Box.of(Heap.new(limit, options)) }) - runners
   expect taken < with_record <= budget.total_bytes()
 }
 
@@ -300,7 +303,7 @@ fn refusal(misuse: fn() fails BadLimit | NoRoom) -> Text? {
   none
 }
 
-const bad_ref = "a Ref was kept across a collection: read it again from a root"
+const bad_ref = "a Ref is from another heap, or was kept across a collection"
 
 // Each place where a heap is given a Ref.
 type Use = set_root | ref_count | ref | set_ref_holder | set_ref_target | payload | block_of
@@ -348,6 +351,25 @@ test "a Ref that's read after a pass lasts just until the next one" {
   })
 
   if used_at == read_at { expect message is none } else { expect message == bad_ref }
+}
+
+// The foreign object's address is that of one of this heap's objects, or is inside it.
+test "a Ref from another heap is refused, even if both have done the same things" {
+  (padding, use) = (each(0, 2), each(Use.all))
+  message = refusal(() => {
+    var heap = small_heap(2), other = small_heap(2)
+    own = heap.allocate(1, 8)
+    for _ in 0..padding { _ = other.allocate(0, 0) }
+    use.apply(edit heap, own, other.allocate(1, 8))
+  })
+
+  expect message == bad_ref
+}
+
+test "Refs from two heaps aren't equal" {
+  var heap = small_heap(2), other = small_heap(2)
+  (own, foreign) = (heap.allocate(0, 0), other.allocate(0, 0))
+  expect own != foreign
 }
 
 test "a reference can't be written over the payload" {
