@@ -46,8 +46,10 @@ pub fn Heap.collect_watching(edit self, after_pass: fn(Heap, Pass)) -> Report {
   @notes.restart(@census.tallies().size)
   @marker.mark(@roots, edit @space, edit @census, edit @notes)
 
-  var report = Report { live_bytes: live_bytes(@census.tallies()), peak_bytes: @take_peak_bytes() }
-  @release_dead_blocks()
+  peak_bytes = take_peak_bytes(@budget, @space, edit @notes)
+  var report = Report { live_bytes: live_bytes(@census.tallies()), peak_bytes }
+  release_dead_blocks(edit @space, edit @census)
+  @epoch += 1
 
   var start = 0
   while report.live_bytes > 0 and start < @census.tallies().size {
@@ -68,36 +70,49 @@ fn live_bytes(tallies: [Tally]) -> Int { tallies.sum(tally => Int(tally.live_wor
 
 // The peak of a marking or a pass, which calls this just before it releases blocks. It's exact
 // because neither adds or frees a note until it has taken all the blocks that it needs.
-fn Heap.take_peak_bytes(edit self) -> Int {
-  used_blocks = @budget.block_count - @space.free_count
-  used_blocks * @budget.block_bytes + @notes.take_peak_bytes() + @budget.table_bytes()
+fn take_peak_bytes(budget: Budget, space: Space, edit notes: Notes) -> Int {
+  used_blocks = budget.block_count - space.free_count
+  used_blocks * budget.block_bytes + notes.take_peak_bytes() + budget.table_bytes()
 }
 
 // A block with no survivors needs no pass, and releasing it first makes the windows larger.
-fn Heap.release_dead_blocks(edit self) {
-  for rank in 0..@census.tallies().size {
-    tally = @census.tallies()[rank]
-    if tally.live_words == 0 { @release(tally.block) }
+fn release_dead_blocks(edit space: Space, edit census: Census) {
+  claim space.free_count >= old space.free_count
+
+  for rank in 0..census.tallies().size {
+    tally = census.tallies()[rank]
+    if tally.live_words == 0 { release(edit space, edit census, tally.block) }
   }
 }
 
-fn Heap.release(edit self, block: u32) {
-  @census.settle(block)
-  @space.release(block)
-  @epoch += 1
+fn release(edit space: Space, edit census: Census, block: u32) {
+  claim space.free_count == old space.free_count + 1
+
+  census.settle(block)
+  space.release(block)
 }
 
 fn Heap.window_from(self, start: Size) -> Window {
-  size = window_size(@census.tallies()[start..], @space.spare(), @space.block_words)
+  proved require start < @census.tallies().size
 
-  // One free block is enough for a window, and a pass releases at least as many as it takes.
-  if size == 0 { panic("the reserve is gone") }
+  // A window is never empty, since one free block is enough for it.
+  claim start == result.start < result.end <= @census.tallies().size
+  claim is_sure_to_fit(@census.tallies()[start..result.end], @space.left(), @space.block_words)
+
+  size = window_size(@census.tallies()[start..], @space.spare(), @space.block_words)
   Window { start, end: start + size }
 }
 
 fn Heap.evacuate(edit self, window: Window) -> Pass {
+  proved require window.start <= window.end <= @census.tallies().size
+  proved require is_sure_to_fit(
+    @census.tallies()[window.start..window.end],
+    @space.left(),
+    @space.block_words,
+  )
+
   first_copy = @space.position()
-  for tally in @census.tallies()[window.start..window.end] { copy_survivors(edit @space, tally) }
+  copy_window(edit @space, @census.tallies()[window.start..window.end])
 
   repair.roots(edit @roots, @space, @census, window)
   rescanned = not @notes.are_complete_before(window.end)
@@ -107,14 +122,9 @@ fn Heap.evacuate(edit self, window: Window) -> Pass {
     repair.by_notes(edit @space, edit @notes, @census, window, first_copy)
   }
 
-  peak_bytes = @take_peak_bytes()
-  var released_blocks = 0
-  for rank in window.start..window.end {
-    tally = @census.tallies()[rank]
-    if tally.live_words == 0 { continue }
-    @release(tally.block)
-    released_blocks += 1
-  }
+  peak_bytes = take_peak_bytes(@budget, @space, edit @notes)
+  released_blocks = release_window(edit @space, edit @census, window)
+  @epoch += 1
 
   Pass {
     released_blocks,
@@ -124,13 +134,69 @@ fn Heap.evacuate(edit self, window: Window) -> Pass {
   }
 }
 
+spec fn blocks_with_survivors(tallies: [Tally]) -> Int {
+  tallies.count(tally => tally.live_words > 0)
+}
+
+// Returns how many blocks it released.
+fn release_window(edit space: Space, edit census: Census, window: Window) -> Int {
+  proved require window.start <= window.end <= census.tallies().size
+  claim result == blocks_with_survivors(census.tallies()[window.start..window.end])
+  claim space.free_count == old space.free_count + result
+
+  var released_blocks = 0
+  for rank in window.start..window.end {
+    invariant released_blocks == blocks_with_survivors(census.tallies()[window.start..rank])
+    invariant space.free_count == old space.free_count + released_blocks
+
+    tally = census.tallies()[rank]
+    if tally.live_words == 0 { continue }
+    release(edit space, edit census, tally.block)
+    released_blocks += 1
+  }
+
+  released_blocks
+}
+
+fn copy_window(edit space: Space, tallies: [Tally]) {
+  proved require is_sure_to_fit(tallies, space.left(), space.block_words)
+
+  // It takes no more blocks than the pass will give back.
+  claim space.free_count >= old space.free_count - blocks_with_survivors(tallies)
+
+  for done, tally in tallies {
+    invariant space.free_count >= old space.free_count - blocks_with_survivors(tallies[..done])
+    invariant is_at_least(
+      space.left(),
+      estimate(tallies[..done], (old space).left(), space.block_words),
+    )
+
+    copy_survivors(edit space, tally)
+  }
+}
+
 // Copies a block's marked objects, and overwrites each one's header with the address of its copy.
 fn copy_survivors(edit space: Space, tally: Tally) {
+  spec before = (old space).left()
+  proved require tally.live_words <= space.block_words, space.can_place(tally.live_words)
+  claim is_at_least(space.left(), after_tally(before, tally, space.block_words))
+
   var from = space.start_of(tally.block), left = Int(tally.live_words)
   while left > 0 {
+    spec copied = tally.live_words - left
+
+    invariant 0 <= left <= tally.live_words
+    invariant if copied <= before.room {
+      space.free_count == before.blocks and space.left().room == before.room - copied
+    } else {
+      space.free_count == before.blocks - 1
+        and space.left().room >= after_tally(before, tally, space.block_words).room + left
+    }
+
     header = space.header_in_walk(from)
     size = object.size(header)
     if object.has(header, marked) {
+      if size > left or size > tally.largest_words { panic("a survivor wasn't counted") }
       to = space.place(size)
       space.words.copy_items(from, to, size)
       space.words[to] = header & ~marked

@@ -12,7 +12,9 @@ import ./collector/notes { Notes }
 import ./collector/object { marked, null }
 import ./collector/repair
 import ./collector/space { Space }
-import ./collector/window { Window, window_size }
+import ./collector/window {
+  Window, after_tally, estimate, is_at_least, is_sure_to_fit, window_size,
+}
 
 pub type BlockBytes = budgets.BlockBytes
 
@@ -37,6 +39,8 @@ pub unique type Heap {
   // This goes up whenever objects are moved or freed, so that an older Ref can be refused.
   epoch: Int,
 }
+  // The whole reserve is free between calls, and after each pass.
+  claim @space.free_count >= @budget.reserve_blocks
 
 pub type NoRoom = full | larger_than_block
 

@@ -35,6 +35,7 @@ pub type Space {
   top: Size = 0,
   end: Size = 0,
 }
+  claim @top <= @end
 
 pub fn Space.new(budget: Budget) -> Space {
   count = budget.block_count
@@ -79,6 +80,8 @@ pub fn Space.spare(self) -> Spare {
 
 pub spec fn Space.left(self) -> Left { Left { blocks: @free_count, room: @end - @top } }
 
+pub spec fn Space.can_place(self, size: Int) -> Bool { size <= @end - @top or @free_count > 0 }
+
 // Every object that's placed from now on comes at or after this position.
 pub fn Space.position(self) -> Position {
   block = @filled_blocks().last() else return Position {}
@@ -89,6 +92,7 @@ pub fn Space.position(self) -> Position {
 // full, so the caller has to know that there is one.
 pub inline fn Space.place(edit self, size: Int) -> Int {
   require 1 <= size <= @block_words
+  proved require @can_place(size)
   claim @left() == after_object((old self).left(), size, @block_words)
 
   if size > @room() { @open_block() }
@@ -98,6 +102,8 @@ pub inline fn Space.place(edit self, size: Int) -> Int {
 
 // Places an object whose references are null and whose payload is zeros.
 pub fn Space.place_blank(edit self, ref_count: Size, payload_words: Size) -> u32 {
+  proved require @can_place(1 + ref_count + payload_words)
+
   size = 1 + ref_count + payload_words
   address = @place(size)
   edit words = @words[address..address + size]

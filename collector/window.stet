@@ -22,6 +22,8 @@ pub fn window_size(waiting: [Tally], spare: Spare, block_words: Size) -> Int {
     }
   }
 
+  claim is_sure_to_fit(waiting[..result], spare.left(), block_words)
+
   // Each free block lets at least one more block in, so a collection always makes progress.
   claim result >= min(spare.blocks, waiting.size)
 
@@ -29,18 +31,20 @@ pub fn window_size(waiting: [Tally], spare: Spare, block_words: Size) -> Int {
   for count, tally in waiting {
     invariant left.blocks >= spare.blocks - count
     invariant left.room <= block_words
+    invariant left.left() == estimate(waiting[..count], spare.left(), block_words)
+    invariant is_sure_to_fit(waiting[..count], spare.left(), block_words)
 
     // The estimate never promises more than is really left.
     invariant every survivors: [List<u32>] {
       if are_tallied(survivors, waiting) {
-        is_at_least(after_window(spare.left(), survivors, count, block_words), left)
+        is_at_least(after_window(spare.left(), survivors, count, block_words), left.left())
       }
     }
 
     next = least_left(left, tally, block_words) else return count
     prove every survivors: [List<u32>] {
       if are_tallied(survivors, waiting) {
-        is_at_least(after_window(spare.left(), survivors, count + 1, block_words), next)
+        is_at_least(after_window(spare.left(), survivors, count + 1, block_words), next.left())
       }
     } by {
       gap_is_bounded(
@@ -72,6 +76,26 @@ fn least_left(spare: Spare, tally: Tally, block_words: Size) -> Spare? {
   Spare { blocks: spare.blocks - 1, room: block_words - (tally.live_words - surely_placed) }
 }
 
+// The least that's left once one block's survivors are copied.
+pub spec fn after_tally(left: Left, tally: Tally, block_words: Int) -> Left {
+  if tally.live_words <= left.room { return Left { ..left, room: left.room - tally.live_words } }
+  surely_placed = max(0, left.room - tally.largest_words + 1)
+  Left { blocks: left.blocks - 1, room: block_words - tally.live_words + surely_placed }
+}
+
+pub spec fn estimate(tallies: [Tally], left: Left, block_words: Int) -> Left {
+  claim result.room <= max(left.room, block_words)
+
+  last = tallies.last() else return left
+  after_tally(estimate(tallies[..tallies.size - 1], left, block_words), last, block_words)
+}
+
+pub spec fn is_sure_to_fit(tallies: [Tally], left: Left, block_words: Int) -> Bool {
+  left.room <= block_words and every i, tally in tallies {
+    tally.live_words <= block_words and estimate(tallies[..i + 1], left, block_words).blocks >= 0
+  }
+}
+
 // Whether each block's survivors could have these sizes.
 spec fn are_tallied(survivors: [List<u32>], tallies: [Tally]) -> Bool {
   survivors.size == tallies.size and every i, sizes in survivors {
@@ -80,10 +104,10 @@ spec fn are_tallied(survivors: [List<u32>], tallies: [Tally]) -> Bool {
   }
 }
 
-spec fn is_at_least(actual: Left, estimate: Spare) -> Bool {
+pub spec fn is_at_least(actual: Left, least: Left) -> Bool {
   actual.room >= 0
-    and (actual.blocks > estimate.blocks
-      or (actual.blocks == estimate.blocks and actual.room >= estimate.room))
+    and (actual.blocks > least.blocks
+      or (actual.blocks == least.blocks and actual.room >= least.room))
 }
 
 // A block's survivors open at most one block, and leave a gap that's smaller than the largest of
