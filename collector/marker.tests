@@ -60,7 +60,11 @@ test "marking finds, counts and notes just what's reachable, however small its s
   expect census.tallies() == expected
   for rank, slots in expected_notes {
     var noted = List<u32>()
-    notes.drain(rank, some_slots => noted.extend(some_slots))
+    while notes.newest(rank) is some(newest) {
+      noted.extend(newest)
+      notes.drop_newest(rank)
+    }
+
     expect noted.sorted() == slots
   }
 }

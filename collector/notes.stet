@@ -4,6 +4,8 @@
 // so the notes are always complete up to some rank, which is the horizon. Dropping them here and
 // there would force a rescan in nearly every pass.
 
+part proofs/notes
+
 import ./budget { chunk_bytes, word_bytes }
 
 // A chunk is a link to the next chunk in its list, and then notes. A link or a list's head is the
@@ -17,20 +19,42 @@ pub type Notes {
   free_head: u32,
   used_chunks: Size = 0,
   peak_chunks: Size = 0,
-  horizon: Size = 0,
+  pub readonly horizon: Size = 0,
+  chains: ProofOnly<Chains>,
 }
+  claim @chains.are_in(@pool, @heads, @free_head)
+  claim every rank in @horizon..@heads.size { @heads[rank] == 0 }
+
+// The slots that are noted for a block, oldest first.
+pub spec fn Notes.slots(self, rank: Int) -> [u32] { @chains.slots(rank) }
+
+// The same, without those in its newest chunk.
+pub spec fn Notes.older_slots(self, rank: Int) -> [u32] { @chains.older(rank) }
 
 pub fn Notes.new(notes_bytes: Size, block_count: Size) -> Notes {
   require notes_bytes % chunk_bytes == 0
 
   // Each chunk starts on the free list, linked to the one that ends where it begins.
   pool = List.filled_by(notes_bytes / word_bytes, i => u32(i))
-  Notes { free_head: u32(pool.size), pool, heads: List.filled(block_count, u32(0)) }
+  Notes {
+    free_head: u32(pool.size),
+    pool,
+    heads: List.filled(block_count, u32(0)),
+    chains: proof_only(Chains.all_free(pool.size / chunk_words, block_count)),
+  }
 }
 
 // Drops any notes, and starts to keep them for each of `rank_count` blocks.
 pub fn Notes.restart(edit self, rank_count: Size) {
-  for rank in 0..@horizon { @drop(rank) }
+  claim @horizon == rank_count
+  claim every rank in 0..rank_count { @slots(rank).is_empty() }
+
+  for rank in 0..@horizon {
+    invariant every dropped in 0..rank { @slots(dropped).is_empty() }
+
+    @drop(rank)
+  }
+
   @horizon = rank_count
 }
 
@@ -44,18 +68,34 @@ pub fn Notes.take_peak_bytes(edit self) -> Int {
 
 // Notes that `slot` refers to the block with this rank, unless that's beyond the horizon.
 pub inline fn Notes.add(edit self, rank: u32, slot: u32) {
+  // Short of the horizon, this note is added, and no other is lost or made up.
+  claim @horizon <= old @horizon
+  claim every kept in 0..@horizon {
+    @slots(kept)
+      == if kept == rank { (old self).slots(kept) + [slot] } else { (old self).slots(kept) }
+  }
+
   if rank >= @horizon { return }
   if @heads[rank] % chunk_words == 0 and not @add_chunk(rank) { return }
 
   @pool[@heads[rank]] = slot
   @heads[rank] += 1
+  @chains = proof_only(@chains.with_note(rank, slot))
 }
 
 // Returns false if the horizon had to come down to this block, so that it has no notes any more.
 fn Notes.add_chunk(edit self, rank: u32) -> Bool {
+  proved require rank < @horizon, rank < @heads.size and @heads[rank] % chunk_words == 0
+  claim @horizon <= old @horizon and result == (rank < @horizon)
+  claim every kept in 0..@horizon { @slots(kept) == (old self).slots(kept) }
+  claim if result { @heads[rank] % chunk_words == 1 }
+
   while @free_head == 0 {
+    invariant rank < @horizon <= old @horizon and @heads[rank] % chunk_words == 0
+    invariant every kept in 0..@horizon { @slots(kept) == (old self).slots(kept) }
+
+    @drop(@horizon - 1)
     @horizon -= 1
-    @drop(@horizon)
     if rank == @horizon { return false }
   }
 
@@ -63,24 +103,47 @@ fn Notes.add_chunk(edit self, rank: u32) -> Bool {
   @free_head = @pool[start]
   @pool[start] = @heads[rank]
   @heads[rank] = start + 1
+  @chains = proof_only(@chains.with_chunk(rank, start / chunk_words))
   @used_chunks += 1
   @peak_chunks = max(@peak_chunks, @used_chunks)
   true
 }
 
-// Passes a block's notes to `visit`, a few at a time, and frees them.
-pub fn Notes.drain(edit self, rank: Size, visit: fn([u32])) {
-  var end = replace(edit @heads[rank], 0)
-  while end != 0 {
-    start = (end - 1) / chunk_words * chunk_words
-    visit(@pool[start + 1..end])
-    end = @pool[start]
-    @pool[start] = @free_head
-    @free_head = start + chunk_words
-    @used_chunks -= 1
+// The notes in a block's newest chunk, or none if it has no chunk left.
+pub fn Notes.newest(self, rank: Size) -> [u32]? {
+  claim if result is some(newest) {
+    @slots(rank) == @older_slots(rank) + newest
+  } else {
+    @slots(rank).is_empty()
   }
+
+  end = @heads[rank]
+  if end == 0 { none } else { @pool[chunk_start(end) + 1..end] }
+}
+
+// Frees the chunk that `newest` reads.
+pub fn Notes.drop_newest(edit self, rank: Size) {
+  require rank < @heads.size and @heads[rank] != 0
+  claim @slots(rank) == (old self).older_slots(rank)
+  claim @is_same_but_for(old self, rank)
+
+  start = chunk_start(@heads[rank])
+  @heads[rank] = @pool[start]
+  @pool[start] = @free_head
+  @free_head = start + chunk_words
+  @chains = proof_only(@chains.without_chunk(rank, start / chunk_words))
+  @used_chunks -= 1
 }
 
 fn Notes.drop(edit self, rank: Size) {
-  @drain(rank, _ => {})
+  claim rank < @heads.size and @heads[rank] == 0
+  claim @is_same_but_for(old self, rank)
+
+  while @heads[rank] != 0 {
+    invariant @is_same_but_for(old self, rank)
+
+    @drop_newest(rank)
+  }
 }
+
+fn chunk_start(end: u32) -> u32 { (end - 1) / chunk_words * chunk_words }

@@ -2,7 +2,11 @@ fn Notes.used_bytes(self) -> Int { @used_chunks * chunk_bytes }
 
 fn Notes.drained(edit self, rank: Size) -> List<u32> {
   var slots = List<u32>()
-  @drain(rank, some_slots => slots.extend(some_slots))
+  while @newest(rank) is some(newest) {
+    slots.extend(newest)
+    @drop_newest(rank)
+  }
+
   slots.sorted()
 }
 

@@ -31,7 +31,10 @@ pub fn by_notes(
   require notes.are_complete_before(window.end)
 
   for rank in window.start..window.end {
-    notes.drain(rank, slots => redirect(edit space.words, slots))
+    while notes.newest(rank) is some(slots) {
+      redirect(edit space.words, slots)
+      notes.drop_newest(rank)
+    }
   }
 
   scan_copies(edit space, edit notes, census, window, first_copy)
