@@ -197,10 +197,7 @@ fn copy_survivors(edit space: Space, tally: Tally) {
     size = object.size(header)
     if object.has(header, marked) {
       if size > left or size > tally.largest_words { panic("a survivor wasn't counted") }
-      to = space.place(size)
-      space.words.copy_items(from, to, size)
-      space.words[to] = header & ~marked
-      space.words[from] = u32(to)
+      space.move_object(from, header)
       left -= size
     }
 

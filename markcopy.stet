@@ -6,7 +6,8 @@ pub module
 part collect
 
 import ./collector/budget as budgets { word_bytes }
-import ./collector/census { Census, Tally }
+import ./collector/census { Census, Tally, settled }
+import ./collector/image { Image }
 import ./collector/marker { Marker }
 import ./collector/notes { Notes }
 import ./collector/object { marked, null }
@@ -41,6 +42,36 @@ pub unique type Heap {
 }
   // The whole reserve is free between calls, and after each pass.
   claim @space.free_count >= @budget.reserve_blocks
+  // A Ref that this heap gave out goes on being an object's address until it expires.
+  claim every pub method except [collect, collect_watching, payload] {
+    if (old self).is_sound() {
+      every ref: Ref {
+        if (old self).gave_out(ref) { @gave_out(ref) }
+      }
+    }
+  }
+
+spec fn Heap.image(self) -> Image {
+  Image { layout: @space.layout, words: @space.words, roots: @roots }
+}
+
+// What a collection relies on. A new heap is sound, and every call keeps it so, given the heap's
+// own Refs. This can't be a claim on the type, since another heap's Ref has a tiny chance of
+// getting in.
+pub spec fn Heap.is_sound(self) -> Bool {
+  @space.is_valid()
+    and @image().is_sound()
+    and @census.ranks.size == @space.layout.blocks.size
+    and every block, rank in @census.ranks {
+      rank == settled and not @space.layout.is_handed_over(block)
+    }
+}
+
+// This is true of each Ref that came from this heap: it has expired, or is an object's address.
+pub spec fn Heap.gave_out(self, given: Ref?) -> Bool {
+  ref = given else return true
+  ref.epoch < @epoch or (ref.epoch == @epoch and @space.layout.is_object(ref.address))
+}
 
 pub type NoRoom = full | larger_than_block
 
@@ -57,6 +88,7 @@ NoRoom is Shown {
 pub fn Heap.new(limit_bytes: Int, options: Options = Options {}) -> Heap fails BadLimit
     uses Random {
   claim if succeeds { result.budget.total_bytes() <= limit_bytes }
+  claim if succeeds { result.is_sound() }
 
   budget = Budget.new(limit_bytes, options)
   Heap {
@@ -77,6 +109,7 @@ fn first_epoch() -> Int { Random.below(1 << 62) }
 // Makes an object whose references are none and whose payload is zeros. It takes 4 bytes for each
 // of those, and 4 for a header. This never collects, so if the heap is full, collect and try again.
 pub fn Heap.allocate(edit self, ref_count: Size, payload_words: Size) -> Ref fails NoRoom {
+  claim if (old self).is_sound() { @is_sound() and (fails or @gave_out(result)) }
   claim never allocates
 
   size = 1 + ref_count + payload_words
@@ -88,6 +121,7 @@ pub fn Heap.allocate(edit self, ref_count: Size, payload_words: Size) -> Ref fai
 
 pub fn Heap.root(self, index: Size) -> Ref? {
   require index < @budget.root_count
+  claim if @is_sound() { @gave_out(result) }
   claim never allocates
 
   @decode(@roots[index])
@@ -95,6 +129,7 @@ pub fn Heap.root(self, index: Size) -> Ref? {
 
 pub fn Heap.set_root(edit self, index: Size, target: Ref?) {
   require index < @budget.root_count
+  claim if (old self).is_sound() and (old self).gave_out(target) { @is_sound() }
   claim never allocates
 
   @roots[index] = @encode(target)
@@ -108,12 +143,17 @@ pub fn Heap.ref_count(self, holder: Ref) -> Int {
 
 // Reads one of an object's references.
 pub fn Heap.ref(self, holder: Ref, index: Size) -> Ref? {
+  claim if @is_sound() and @gave_out(holder) { @gave_out(result) }
   claim never allocates
 
   @decode(@space.words[@slot_of(holder, index)])
 }
 
 pub fn Heap.set_ref(edit self, holder: Ref, index: Size, target: Ref?) {
+  claim if (old self).is_sound() and (old self).gave_out(holder) and (old self).gave_out(target) {
+    @is_sound()
+  }
+
   claim never allocates
 
   slot = @slot_of(holder, index)

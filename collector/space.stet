@@ -2,13 +2,12 @@
 // after another, and never span two.
 
 import ./budget { Budget, word_bytes }
-import ./object { null }
+import ./layout { Layout, Object, Shift, block_at, start_at, turn_at, word_at, words_per_block }
+import ./object { marked, null }
 import ./packing { Left, after_object }
 
 // How far ahead a walk through a block prefetches.
 const lookahead_words = 512
-
-type Shift = Int where 0 <= it <= 15
 
 // The memory that's left to place objects in: whole blocks, and words at the end of the open one.
 pub data Spare { blocks: Size, room: Size }
@@ -17,6 +16,8 @@ pub spec fn Spare.left(self) -> Left { Left { blocks: @blocks, room: @room } }
 
 // A place among the filled blocks: which of them, and how many words into it.
 pub data Position { index: Size = 0, offset: Size = 0 }
+
+pub spec fn Position.turn(self) -> Int { turn_at(@index, @offset) }
 
 pub type Space {
   pub words: List<u32>,
@@ -34,29 +35,72 @@ pub type Space {
   // is open.
   top: Size = 0,
   end: Size = 0,
+  pub readonly layout: ProofOnly<Layout>,
 }
   claim @top <= @end
+  claim @layout.shift == @block_shift and @block_words == words_per_block(@block_shift)
+
+// The tables of blocks agree with the layout, so a free block has no objects.
+pub spec fn Space.is_valid(self) -> Bool {
+  count = @layout.blocks.size
+  @layout.is_valid()
+    and @words.size == @layout.size()
+    and @used_words.size == count
+    and @filled_count <= @filled.size
+    and @free_count <= @free.size
+    and (every i in 0..@free_count { @free[i] < count and @layout.block(@free[i]).used_words == 0 })
+    and (every i in 0..@free_count {
+      every j in 0..i { @free[i] != @free[j] }
+    })
+    and (every i in 0..@filled_count { @layout.block(@filled[i]).index == i })
+    and (every block in 0..count {
+      (index, used) = (@layout.block(block).index, @layout.block(block).used_words)
+      (index < 0 or (index < @filled_count and @filled[index] == block and used > 0))
+        and (used == @used_words[block] or (index >= 0 and index == @filled_count - 1))
+    })
+    and if @filled_count == 0 {
+      @end == 0
+    } else {
+      open = @filled[@filled_count - 1]
+      @top == @layout.end_of(open) and @end == @layout.start_of(open) + @block_words
+    }
+}
 
 pub fn Space.new(budget: Budget) -> Space {
+  claim result.is_valid() and result.free_count == budget.block_count
+  claim result.layout == Layout.empty(result.layout.shift, budget.block_count)
+
   count = budget.block_count
   block_words = budget.block_bytes / word_bytes
+  block_shift: Shift = block_words.trailing_zeros()
   Space {
     words: List.filled(count * block_words, u32(0)),
     block_words,
-    block_shift: block_words.trailing_zeros(),
+    block_shift,
     filled: List.filled(count, u32(0)),
     free: List.filled_by(count, i => u32(count - 1 - i)),
     free_count: count,
     used_words: List.filled(count, u32(0)),
+    layout: proof_only(Layout.empty(block_shift, count)),
   }
 }
 
-pub fn Space.block_of(self, address: Int) -> Int { address >> @block_shift }
+pub fn Space.block_of(self, address: Int) -> Int {
+  claim result == @layout.block_of(address)
 
-pub fn Space.start_of(self, block: Int) -> Int { block << @block_shift }
+  address >> @block_shift
+}
+
+pub fn Space.start_of(self, block: Int) -> Int {
+  claim result == @layout.start_of(block)
+
+  block << @block_shift
+}
 
 // The address just past a block's last object. For a free block, that's its start.
 pub fn Space.end_of(self, block: Int) -> Int {
+  claim if @is_valid() and 0 <= block < @layout.blocks.size { result == @layout.end_of(block) }
+
   if @start_of(block + 1) == @end { @top } else { @start_of(block) + @used_words[block] }
 }
 
@@ -82,30 +126,86 @@ pub spec fn Space.left(self) -> Left { Left { blocks: @free_count, room: @end - 
 
 pub spec fn Space.can_place(self, size: Int) -> Bool { size <= @end - @top or @free_count > 0 }
 
+pub spec fn Space.next_turn(self) -> Int {
+  if @filled_count == 0 { 0 } else { turn_at(@filled_count - 1, @block_words - (@end - @top)) }
+}
+
 // Every object that's placed from now on comes at or after this position.
 pub fn Space.position(self) -> Position {
+  claim if @is_valid() { result.turn() == @next_turn() }
+  claim if @is_valid() {
+    every at in 0..@layout.size() {
+      if @layout.is_used(at) { @layout.turn(at) < result.turn() }
+    }
+  }
+
   block = @filled_blocks().last() else return Position {}
   Position { index: @filled_count - 1, offset: @top - @start_of(block) }
 }
 
 // Returns the address for an object of `size` words. It takes a free block if the open one is too
-// full, so the caller has to know that there is one.
-pub inline fn Space.place(edit self, size: Int) -> Int {
+// full, so the caller has to know that there is one. For the proofs, `from` is the address of the
+// object that this is a copy of, or -1.
+inline fn Space.place(
+  edit self,
+  size: Int,
+  ref_count: ProofOnly<Int>,
+  from: ProofOnly<Int>,
+) -> Int {
   require 1 <= size <= @block_words
   proved require @can_place(size)
   claim @left() == after_object((old self).left(), size, @block_words)
 
+  claim if (old self).is_valid() and 0 <= ref_count < size {
+    @has_placed(old self, Object { address: result, ref_count, size }, (old @layout).origin(from))
+  }
+
   if size > @room() { @open_block() }
+  @layout = proof_only(
+    @layout.with_object(
+      Object { address: @top, ref_count, size },
+      @layout.origin(from),
+      @filled_count - 1,
+    )
+  )
   @top += size
   @top - size
+}
+
+// One object has been added, after all the others, in the open block or in one that was free.
+pub spec fn Space.has_placed(self, before: Space, added: Object, origin: Int) -> Bool {
+  block = @layout.block_of(added.address)
+  (was, index) = (before.layout.block(block), @layout.block(block).index)
+  @is_valid()
+    and before.layout.has_room_for(added)
+    and @layout == before.layout.with_object(added, origin, index)
+    and index >= 0
+    and (was.used_words == 0 or was.index == index)
+    and before.next_turn() <= @layout.turn(added.address) <= @next_turn()
 }
 
 // Places an object whose references are null and whose payload is zeros.
 pub fn Space.place_blank(edit self, ref_count: Size, payload_words: Size) -> u32 {
   proved require @can_place(1 + ref_count + payload_words)
 
+  spec added = Object { address: result, ref_count, size: 1 + ref_count + payload_words }
+  claim @left() == after_object((old self).left(), added.size, @block_words)
+  claim if (old self).is_valid() { @has_placed(old self, added, -1) }
+  claim every at, word in @words {
+    word
+      == if at < result or at >= added.end() {
+        (old @words)[at]
+      } else if at == result {
+        object.header(ref_count, payload_words)
+      } else if at <= result + ref_count {
+        null
+      } else {
+        0
+      }
+  }
+
   size = 1 + ref_count + payload_words
-  address = @place(size)
+  address = @place(size, proof_only(ref_count), proof_only(-1))
   edit words = @words[address..address + size]
   words[0] = object.header(ref_count, payload_words)
   for i in 1..size {
@@ -115,19 +215,57 @@ pub fn Space.place_blank(edit self, ref_count: Size, payload_words: Size) -> u32
   u32(address)
 }
 
+// Copies the object that has this header, without its mark, and overwrites the header with the
+// address of the copy.
+pub inline fn Space.move_object(edit self, from: Int, header: u32) {
+  proved require @can_place(object.size(header))
+  claim @left() == after_object((old self).left(), object.size(header), @block_words)
+  claim if (old self).is_valid()
+      and (old @layout).is_object(from)
+      and (old @layout).owner(from).has_header(header) {
+    @has_moved(old self, from, header)
+  }
+
+  size = object.size(header)
+  to = @place(size, proof_only(object.ref_count(header)), proof_only(from))
+  @words.copy_items(from, to, size)
+  @words[to] = header & ~marked
+  @words[from] = u32(to)
+}
+
+pub spec fn Space.has_moved(self, before: Space, from: Int, header: u32) -> Bool {
+  to = word_at(@words, from)
+  added = Object { ..before.layout.owner(from), address: to }
+  @has_placed(before, added, before.layout.origin(from))
+    and word_at(@words, to) == header & ~marked
+    and every at in 0..@words.size {
+      if at != from and at != to {
+        word_at(@words, at)
+          == word_at(before.words, if to < at < added.end() { from + at - to } else { at })
+      }
+    }
+}
+
 // Hands the filled blocks over to a collection, which has to release each of them. The next object
 // is placed in a fresh block.
 pub fn Space.begin_evacuation(edit self) {
+  claim @layout == (old @layout).handed_over()
+  claim if (old self).is_valid() { @is_valid() }
+
   @close_block()
   @filled_count = 0
+  @layout = proof_only(@layout.handed_over())
 }
 
 pub fn Space.release(edit self, block: u32) {
   require @used_words[block] > 0
+  claim @layout == (old @layout).without_block(block)
+  claim if (old self).is_valid() and (old @layout).is_handed_over(block) { @is_valid() }
 
   @used_words[block] = 0
   @free[@free_count] = block
   @free_count += 1
+  @layout = proof_only(@layout.without_block(block))
 }
 
 fn Space.open_block(edit self) {

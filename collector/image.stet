@@ -1,0 +1,161 @@
+// A heap's objects and roots at one moment. The package's main claims are stated in these terms,
+// and none of it is built.
+
+import ./layout { Layout, word_at }
+import ./object { deferred, marked, null }
+
+pub spec data Image { layout: Layout, words: List<u32>, roots: List<u32> }
+
+pub spec fn Image.word(self, address: Int) -> u32 { word_at(@words, address) }
+
+// Each object has its header, and each reference is null or is the address of an object.
+pub spec fn Image.is_sound(self) -> Bool {
+  (every root in @roots { root == null or @layout.is_object(root) })
+    and every at in 0..@layout.size() {
+      word = @word(at)
+      if @layout.is_object(at) {
+        @layout.owner(at).has_header(word)
+          and not object.has(word, marked)
+          and not object.has(word, deferred)
+      } else {
+        not @layout.is_slot(at) or word == null or @layout.is_object(word)
+      }
+    }
+}
+
+// Whether a root leads to this address by way of `steps` objects.
+spec fn Image.reaches_in(self, steps: Int, address: Int) -> Bool {
+  opaque
+
+  decreases steps
+  claim if result { 0 <= address < null }
+
+  if address == null { return false }
+  if steps <= 0 {
+    return any root in @roots { root == address }
+  }
+
+  any slot in 0..@layout.size() {
+    @layout.is_slot(slot)
+      and @word(slot) == address
+      and @reaches_in(steps - 1, @layout.owner(slot).address)
+  }
+}
+
+spec data Steps { count: Int }
+
+pub spec fn Image.reaches(self, address: Int) -> Bool {
+  opaque
+  any steps: Steps { @reaches_in(steps.count, address) }
+}
+
+// Whether a reference is to the object that `was` referred to, wherever that is now.
+pub spec fn Image.is_same_ref(self, now: Int, was: Int) -> Bool {
+  if was == null { now == null } else { @layout.is_object(now) and @layout.origin(now) == was }
+}
+
+// There's an object here with the shape, the payload and the references of one that was reachable.
+pub spec fn Image.has_survivor(self, address: Int, original: Image) -> Bool {
+  origin = @layout.origin(address)
+  (now, was) = (@layout.owner(address), original.layout.owner(origin))
+  @layout.is_object(address)
+    and original.layout.is_object(origin)
+    and original.reaches(origin)
+    and now.size == was.size
+    and now.ref_count == was.ref_count
+    and every at in address + 1..now.end() {
+      word = original.word(origin + at - address)
+      if at <= address + now.ref_count { @is_same_ref(@word(at), word) } else { @word(at) == word }
+    }
+}
+
+// The roots reach the same graph as they did in `original`, with no object lost, changed or
+// doubled.
+pub spec fn Image.has_graph_of(self, original: Image) -> Bool {
+  opaque
+  @roots.size == original.roots.size
+    and (every i, root in @roots { @is_same_ref(root, original.roots[i]) })
+    and (every address: u32 {
+      if @reaches(address) { @has_survivor(address, original) }
+    })
+    and every a: u32 {
+      every b: u32 {
+        if @reaches(a) and @reaches(b) and a != b { @layout.origin(a) != @layout.origin(b) }
+      }
+    }
+}
+
+// Every object is a different one of those that were reachable, so no garbage is left.
+pub spec fn Image.has_only_survivors_of(self, original: Image) -> Bool {
+  opaque
+  (every address: u32 {
+    if @layout.is_object(address) { @has_survivor(address, original) }
+  })
+    and every a: u32 {
+      every b: u32 {
+        if @layout.is_object(a) and @layout.is_object(b) and a != b {
+          @layout.origin(a) != @layout.origin(b)
+        }
+      }
+    }
+}
+
+// These two rules are all that marking needs to know of `reaches`.
+pub proof fn roots_are_reached(image: Image) {
+  claim every root in image.roots { root == null or image.reaches(root) } by {
+    if root != null { has_path(image, Steps { count: 0 }, root) }
+  }
+}
+
+pub proof fn target_is_reached(image: Image, slot: Int) {
+  spec holder = image.layout.owner(slot).address
+
+  require image.layout.is_slot(slot), image.reaches(holder), image.word(slot) != null
+
+  claim image.reaches(image.word(slot))
+
+  prove every steps: Steps {
+    if image.reaches_in(steps.count, image.layout.owner(slot).address) {
+      image.reaches(image.word(slot))
+    }
+  } by {
+    prove image.reaches_in(max(steps.count, 0), image.layout.owner(slot).address)
+    has_path(image, Steps { count: max(steps.count, 0) + 1 }, image.word(slot))
+  }
+}
+
+proof fn has_path(image: Image, steps: Steps, address: Int) {
+  require image.reaches_in(steps.count, address)
+  claim image.reaches(address)
+}
+
+// A set of addresses, with a flag for each, that no root or reference leads out of.
+pub spec fn Image.is_closed(self, set: [Bool]) -> Bool {
+  (every root in @roots { root == null or set.get(root) == true })
+    and every slot in 0..@layout.size() {
+      if @layout.is_slot(slot) and set.get(@layout.owner(slot).address) == true {
+        @word(slot) == null or set.get(@word(slot)) == true
+      }
+    }
+}
+
+pub proof fn closed_set_has_all_reached(image: Image, set: [Bool], address: Int) {
+  require image.is_closed(set), image.reaches(address)
+  claim set.get(address) == true
+
+  prove every steps: Steps {
+    if image.reaches_in(steps.count, address) { set.get(address) == true }
+  } by {
+    closed_set_has_paths(image, set, steps.count)
+  }
+}
+
+proof fn closed_set_has_paths(image: Image, set: [Bool], steps: Int) {
+  require image.is_closed(set)
+  decreases steps
+  claim every address: u32 {
+    if image.reaches_in(steps, address) { set.get(address) == true }
+  }
+
+  if steps > 0 { closed_set_has_paths(image, set, steps - 1) }
+}

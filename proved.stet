@@ -1,0 +1,11 @@
+// Claims that are about more than one call of the package.
+
+import ./markcopy { Heap, Ref }
+
+// Nothing that's written to a payload can damage a header or a reference.
+pub fn write_payload(edit heap: Heap, holder: Ref, words: [u32]) {
+  claim if (old heap).is_sound() and (old heap).gave_out(holder) { heap.is_sound() }
+  claim every ref: Ref { heap.gave_out(ref) == (old heap).gave_out(ref) }
+
+  heap.payload(holder).copy_from(words)
+}
