@@ -3,40 +3,29 @@
 // Marks are kept in the objects' headers, since a bitmap would cost more than the whole reserve. To
 // hide the cache miss on a header, each address waits in a short queue while it's prefetched.
 
+import ./backlog { Backlog }
 import ./budget { Budget }
 import ./census { Census }
 import ./notes { Notes }
 import ./object { deferred, marked, null }
+import ./queue { Queue }
 import ./space { Space }
 
-const queue_size = 16
-
-// The part of a block that has deferred objects, as offsets in words. It's empty if `end` is 0.
-data Span { start: u16 = 0xffff, end: u16 = 0 }
-
 pub type Marker {
-  // A ring of the addresses that are being prefetched, with counts of those put in and taken out.
-  queue: [u32; queue_size] = [0; queue_size],
-  enqueued: u64 = 0,
-  dequeued: u64 = 0,
+  queue: Queue,
   // The first `depth` are marked objects whose references are still to be followed.
   stack: List<u32>,
   depth: Size = 0,
   // An object that doesn't fit on the stack is flagged in its header instead, and found again by
   // its block's span.
-  spans: List<Span>,
-  // A ring of the blocks whose spans aren't empty. Taking the oldest first lets a block gather many
-  // objects before it's searched.
-  backlog: List<u32>,
-  backlog_start: Size = 0,
-  backlog_count: Size = 0,
+  backlog: Backlog,
 }
 
 pub fn Marker.new(budget: Budget) -> Marker {
   Marker {
+    queue: Queue.new(),
     stack: List.filled(budget.mark_stack_size, u32(0)),
-    spans: List.filled(budget.block_count, Span {}),
-    backlog: List.filled(budget.block_count, u32(0)),
+    backlog: Backlog.new(budget.block_count),
   }
 }
 
@@ -54,7 +43,7 @@ pub fn Marker.mark(
   }
 
   @drain(edit space, edit census, edit notes)
-  while @backlog_count > 0 { @resume_block(edit space, edit census, edit notes) }
+  while not @backlog.is_empty() { @resume_block(edit space, edit census, edit notes) }
 }
 
 fn Marker.drain(edit self, edit space: Space, edit census: Census, edit notes: Notes) {
@@ -62,7 +51,7 @@ fn Marker.drain(edit self, edit space: Space, edit census: Census, edit notes: N
     if @depth > 0 {
       @depth -= 1
       @follow(@stack[@depth], edit space, edit census, edit notes)
-    } else if @dequeued != @enqueued {
+    } else if not @queue.is_empty() {
       @mark_next(edit space, edit census)
     } else {
       return
@@ -89,15 +78,15 @@ inline fn Marker.follow(
 
 inline fn Marker.reach(edit self, address: u32, edit space: Space, edit census: Census) {
   space.words.prefetch(address)
-  if @enqueued -% @dequeued == queue_size { @mark_next(edit space, edit census) }
-  @queue[@enqueued % queue_size] = address
-  @enqueued +%= 1
+  if @queue.is_full() { @mark_next(edit space, edit census) }
+  @queue.push(address)
 }
 
 // Marks the object that has waited longest in the queue.
 inline fn Marker.mark_next(edit self, edit space: Space, edit census: Census) {
-  address = @queue[@dequeued % queue_size]
-  @dequeued +%= 1
+  proved require not @queue.is_empty()
+
+  address = @queue.pop()
   header = space.words[address]
   if object.has(header, marked) { return }
 
@@ -116,23 +105,14 @@ inline fn Marker.mark_next(edit self, edit space: Space, edit census: Census) {
 fn Marker.defer(edit self, address: Int, edit space: Space) {
   space.words[address] |= deferred
   block = space.block_of(address)
-  span = @spans[block]
-  if span.end == 0 {
-    @backlog[(@backlog_start + @backlog_count) % @backlog.size] = u32(block)
-    @backlog_count += 1
-  }
-
-  offset = u16(address - space.start_of(block))
-  @spans[block] = Span { start: min(span.start, offset), end: max(span.end, offset + 1) }
+  @backlog.add(u32(block), u16(address - space.start_of(block)))
 }
 
 // Follows the references of the deferred objects in the backlog's first block.
 fn Marker.resume_block(edit self, edit space: Space, edit census: Census, edit notes: Notes) {
-  block = @backlog[@backlog_start]
-  @backlog_start = (@backlog_start + 1) % @backlog.size
-  @backlog_count -= 1
+  proved require not @backlog.is_empty()
 
-  span = replace(edit @spans[block], Span {})
+  (block, span) = @backlog.take_oldest()
   start = space.start_of(block)
   var address = start + span.start
   while address < start + span.end {
