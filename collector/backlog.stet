@@ -47,9 +47,17 @@ pub fn Backlog.is_empty(self) -> Bool {
 // Widens a block's span to take in the object at this offset.
 pub fn Backlog.add(edit self, block: u32, offset: u16) {
   require block < @spans.size
-  claim @spans == (old @spans).with_item_at(block, (old @spans)[block].widened(offset))
+  claim every each, span in @spans {
+    was = (old @spans)[each]
+    if each == block {
+      span.start == min(was.start, offset) and span.end == max(was.end, offset + 1)
+    } else {
+      span == was
+    }
+  }
 
-  if @spans[block].end == 0 {
+  span = @spans[block]
+  if span.end == 0 {
     // No block is in the ring twice, so there's room.
     proof pigeonhole_in_range(@blocks + [block], each => each, 0, @ring.size)
     @ring[(@start + @count) % @ring.size] = block
@@ -57,11 +65,7 @@ pub fn Backlog.add(edit self, block: u32, offset: u16) {
     @blocks = proof_only(@blocks + [block])
   }
 
-  @spans[block] = @spans[block].widened(offset)
-}
-
-pub fn Span.widened(self, offset: u16) -> Span {
-  Span { start: min(@start, offset), end: max(@end, offset + 1) }
+  @spans[block] = Span { start: min(span.start, offset), end: max(span.end, offset + 1) }
 }
 
 // Returns the block that has waited longest and its span, which is emptied.

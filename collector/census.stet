@@ -1,6 +1,11 @@
 // The order in which a collection evacuates the blocks, and how much is live in each. A block's
 // place in that order is its rank.
 
+part proofs/census
+
+import ./layout { Layout, word_at }
+import ./object { marked, null }
+
 // The rank of a block that this collection won't evacuate, or not again: a free one, or one that
 // holds copies. It's above every other rank.
 pub const settled: u32 = 0xffff_ffff
@@ -24,8 +29,28 @@ pub fn Census.new(block_count: Size) -> Census {
 
 // Ranks the blocks in the order given, with nothing live in them yet.
 pub fn Census.begin(edit self, blocks: [u32]) {
+  claim @count == blocks.size and @count <= @by_rank.size
+  claim every rank, block in blocks { @tally(rank) == Tally { block } }
+  claim every block, rank in @ranks {
+    if any each in blocks { each == block } {
+      rank < blocks.size and blocks[rank] == block
+    } else {
+      rank == (old @ranks)[block]
+    }
+  }
+
   @count = blocks.size
   for rank, block in blocks {
+    invariant rank <= @by_rank.size
+    invariant every done in 0..rank { @tally(done) == Tally { block: blocks[done] } }
+    invariant every other, its_rank in @ranks {
+      if any done in 0..rank { blocks[done] == other } {
+        its_rank < rank and blocks[its_rank] == other
+      } else {
+        its_rank == (old @ranks)[other]
+      }
+    }
+
     @ranks[block] = u32(rank)
     @by_rank[rank] = Tally { block }
   }
@@ -34,6 +59,8 @@ pub fn Census.begin(edit self, blocks: [u32]) {
 pub fn Census.tallies(self) -> [Tally] { @by_rank[..@count] }
 
 pub inline fn Census.add_survivor(edit self, block: Int, size: Int) {
+  claim @has_added(old self, block, size)
+
   edit tally = @by_rank[@ranks[block]]
   tally.live_words += u32(size)
   tally.largest_words = max(tally.largest_words, u32(size))
