@@ -42,7 +42,7 @@ pub fn Heap.collect(edit self) -> Report {
 pub fn Heap.collect_watching(edit self, after_pass: fn(Heap, Pass)) -> Report {
   free_before = @space.free_count
   @census.begin(@space.filled_blocks())
-  @space.begin_evacuation()
+  @space.begin_evacuation(proof_only(@roots))
   @notes.restart(@census.tallies().size)
   @marker.mark(@roots, edit @space, edit @census, edit @notes)
 

@@ -10,6 +10,7 @@ pub spec fn Image.word(self, address: Int) -> u32 { word_at(@words, address) }
 
 // Each object has its header, and each reference is null or is the address of an object.
 pub spec fn Image.is_sound(self) -> Bool {
+  opaque
   (every root in @roots { root == null or @layout.is_object(root) })
     and every at in 0..@layout.size() {
       word = @word(at)

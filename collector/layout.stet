@@ -115,6 +115,7 @@ pub spec fn Layout.turn(self, address: Int) -> Int {
 
 // Objects lie end to end from the start of each block, and none spans two.
 pub spec fn Layout.is_valid(self) -> Bool {
+  opaque
   @size() == @origins.size
     and @size() == @start_of(@blocks.size)
     and @size() <= null
@@ -235,4 +236,15 @@ pub spec fn Layout.has_shape_of(self, other: Layout) -> Bool {
     and @size() == other.size()
     and @blocks.size == other.blocks.size
     and @origins.size == other.origins.size
+}
+
+// A walk through a block steps from one object to the next, and misses none.
+pub proof fn next_is_object(layout: Layout, address: Int) {
+  spec next = layout.owner(address).end()
+  spec end = layout.end_of(layout.block_of(address))
+
+  require layout.is_valid(), layout.is_object(address)
+
+  claim next == end or (next < end and layout.is_object(next))
+  claim every at in address..next { layout.owner(at) == layout.owner(address) }
 }

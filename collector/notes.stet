@@ -28,7 +28,12 @@ pub type Notes {
 // The slots that are noted for a block, oldest first.
 pub spec fn Notes.slots(self, rank: Int) -> [u32] { @chains.slots(rank) }
 
-// The same, without those in its newest chunk.
+pub spec fn Notes.count(self, rank: Int, slot: u32) -> Int {
+  opaque
+  @slots(rank).count_of(slot)
+}
+
+// A block's slots, without those in its newest chunk.
 pub spec fn Notes.older_slots(self, rank: Int) -> [u32] { @chains.older(rank) }
 
 pub fn Notes.new(notes_bytes: Size, block_count: Size) -> Notes {
@@ -71,8 +76,9 @@ pub inline fn Notes.add(edit self, rank: u32, slot: u32) {
   // Short of the horizon, this note is added, and no other is lost or made up.
   claim @horizon <= old @horizon
   claim every kept in 0..@horizon {
-    @slots(kept)
-      == if kept == rank { (old self).slots(kept) + [slot] } else { (old self).slots(kept) }
+    every each: u32 {
+      @count(kept, each) == (old self).count(kept, each) + Int(kept == rank and each == slot)
+    }
   }
 
   if rank >= @horizon { return }

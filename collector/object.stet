@@ -31,6 +31,23 @@ pub fn size(header: u32) -> Int {
 
 pub fn has(header: u32, flag: u32) -> Bool { (header & flag) != 0 }
 
+pub spec fn has_counts_of(header: u32, other: u32) -> Bool {
+  ref_count(header) == ref_count(other)
+    and (header >> count_bits) & count_mask == (other >> count_bits) & count_mask
+}
+
+// Setting or clearing one flag changes nothing else.
+pub proof fn flags_are_apart(header: u32, flag: u32) {
+  spec other = (marked | deferred) ^ flag
+
+  require flag == marked or flag == deferred
+
+  claim has_counts_of(header | flag, header) and has_counts_of(header & ~flag, header)
+  claim has(header | flag, flag) and not has(header & ~flag, flag)
+  claim has(header | flag, other) == has(header, other)
+    and has(header & ~flag, other) == has(header, other)
+}
+
 test "a header keeps both counts, whatever its flags" {
   refs = each(0, 1, 32767)
   payload = each(0, 1, 32767)

@@ -2,6 +2,7 @@
 // after another, and never span two.
 
 import ./budget { Budget, word_bytes }
+import ./image { Image }
 import ./layout { Layout, Object, Shift, block_at, start_at, turn_at, word_at, words_per_block }
 import ./object { marked, null }
 import ./packing { Left, after_object }
@@ -36,6 +37,8 @@ pub type Space {
   top: Size = 0,
   end: Size = 0,
   pub readonly layout: ProofOnly<Layout>,
+  // The heap as the latest collection found it.
+  pub readonly original: ProofOnly<Image>,
 }
   claim @top <= @end
   claim @layout.shift == @block_shift and @block_words == words_per_block(@block_shift)
@@ -82,6 +85,7 @@ pub fn Space.new(budget: Budget) -> Space {
     free_count: count,
     used_words: List.filled(count, u32(0)),
     layout: proof_only(Layout.empty(block_shift, count)),
+    original: proof_only(Image { layout: Layout.empty(block_shift, 0), words: [], roots: [] }),
   }
 }
 
@@ -248,12 +252,14 @@ pub spec fn Space.has_moved(self, before: Space, from: Int, header: u32) -> Bool
 
 // Hands the filled blocks over to a collection, which has to release each of them. The next object
 // is placed in a fresh block.
-pub fn Space.begin_evacuation(edit self) {
+pub fn Space.begin_evacuation(edit self, roots: ProofOnly<List<u32>>) {
+  claim @original == Image { layout: old @layout, words: @words, roots }
   claim @layout == (old @layout).handed_over()
   claim if (old self).is_valid() { @is_valid() }
 
   @close_block()
   @filled_count = 0
+  @original = proof_only(Image { layout: @layout, words: @words, roots })
   @layout = proof_only(@layout.handed_over())
 }
 
