@@ -112,7 +112,13 @@ fn Heap.evacuate(edit self, window: Window) -> Pass {
   )
 
   first_copy = @space.position()
-  copy_window(edit @space, @census.tallies()[window.start..window.end])
+  spec outset = Outset {
+    stage: Stage.of(@space, @census, @roots, window.start),
+    census: @census,
+    first_turn: first_copy.turn(),
+  }
+
+  copy_window(edit @space, @census.tallies()[window.start..window.end], proof_only(outset))
 
   repair.roots(edit @roots, @space, @census, window)
   rescanned = not @notes.are_complete_before(window.end)
@@ -134,10 +140,6 @@ fn Heap.evacuate(edit self, window: Window) -> Pass {
   }
 }
 
-spec fn blocks_with_survivors(tallies: [Tally]) -> Int {
-  tallies.count(tally => tally.live_words > 0)
-}
-
 // Returns how many blocks it released.
 fn release_window(edit space: Space, edit census: Census, window: Window) -> Int {
   proved require window.start <= window.end <= census.tallies().size
@@ -156,51 +158,4 @@ fn release_window(edit space: Space, edit census: Census, window: Window) -> Int
   }
 
   released_blocks
-}
-
-fn copy_window(edit space: Space, tallies: [Tally]) {
-  proved require is_sure_to_fit(tallies, space.left(), space.block_words)
-
-  // It takes no more blocks than the pass will give back.
-  claim space.free_count >= old space.free_count - blocks_with_survivors(tallies)
-
-  for done, tally in tallies {
-    invariant space.free_count >= old space.free_count - blocks_with_survivors(tallies[..done])
-    invariant is_at_least(
-      space.left(),
-      estimate(tallies[..done], (old space).left(), space.block_words),
-    )
-
-    copy_survivors(edit space, tally)
-  }
-}
-
-// Copies a block's marked objects, and overwrites each one's header with the address of its copy.
-fn copy_survivors(edit space: Space, tally: Tally) {
-  spec before = (old space).left()
-  proved require tally.live_words <= space.block_words, space.can_place(tally.live_words)
-  claim is_at_least(space.left(), after_tally(before, tally, space.block_words))
-
-  var from = space.start_of(tally.block), left = Int(tally.live_words)
-  while left > 0 {
-    spec copied = tally.live_words - left
-
-    invariant 0 <= left <= tally.live_words
-    invariant if copied <= before.room {
-      space.free_count == before.blocks and space.left().room == before.room - copied
-    } else {
-      space.free_count == before.blocks - 1
-        and space.left().room >= after_tally(before, tally, space.block_words).room + left
-    }
-
-    header = space.header_in_walk(from)
-    size = object.size(header)
-    if object.has(header, marked) {
-      if size > left or size > tally.largest_words { panic("a survivor wasn't counted") }
-      space.move_object(from, header)
-      left -= size
-    }
-
-    from += size
-  }
 }

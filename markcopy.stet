@@ -7,15 +7,15 @@ part collect
 
 import ./collector/budget as budgets { word_bytes }
 import ./collector/census { Census, Tally, settled }
+import ./collector/copying { Outset, blocks_with_survivors, copy_window }
 import ./collector/image { Image }
 import ./collector/marker { Marker }
 import ./collector/notes { Notes }
 import ./collector/object { marked, null }
 import ./collector/repair
 import ./collector/space { Space }
-import ./collector/window {
-  Window, after_tally, estimate, is_at_least, is_sure_to_fit, window_size,
-}
+import ./collector/stage { Stage }
+import ./collector/window { Window, is_sure_to_fit, window_size }
 
 pub type BlockBytes = budgets.BlockBytes
 
