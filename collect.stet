@@ -120,12 +120,13 @@ fn Heap.evacuate(edit self, window: Window) -> Pass {
 
   copy_window(edit @space, @census.tallies()[window.start..window.end], proof_only(outset))
 
-  repair.roots(edit @roots, @space, @census, window)
   rescanned = not @notes.are_complete_before(window.end)
+  spec plan = Plan { stage: Stage.of(@space, @census, @roots, window.end), rescans: rescanned }
+  repair.roots(edit @roots, @space, @census, window, proof_only(plan))
   if rescanned {
-    repair.by_rescan(edit @space, edit @notes, @census, window)
+    repair.by_rescan(edit @space, edit @notes, @census, window, proof_only(plan))
   } else {
-    repair.by_notes(edit @space, edit @notes, @census, window, first_copy)
+    repair.by_notes(edit @space, edit @notes, @census, window, first_copy, proof_only(plan))
   }
 
   peak_bytes = take_peak_bytes(@budget, @space, edit @notes)

@@ -12,7 +12,7 @@ import ./collector/image { Image }
 import ./collector/marker { Marker }
 import ./collector/notes { Notes }
 import ./collector/object { marked, null }
-import ./collector/repair
+import ./collector/repair { Plan }
 import ./collector/space { Space }
 import ./collector/stage { Stage }
 import ./collector/window { Window, is_sure_to_fit, window_size }

@@ -30,6 +30,15 @@ pub spec fn Census.has_ranked(self, layout: Layout) -> Bool {
     }
 }
 
+// From the rank `first` on, just the blocks that have survivors are still there.
+pub spec fn Census.is_waiting_from(self, first: Int) -> Bool {
+  every rank in first..@count { @has_block(rank) == (@tally(rank).live_words > 0) }
+}
+
+pub spec fn Census.has_block(self, rank: Int) -> Bool {
+  rank_of(@ranks, @tally(rank).block) == rank
+}
+
 // From the rank `first` on, each block's tally is that of its marked objects.
 pub spec fn Census.has_counted(self, layout: Layout, words: [u32], first: Int) -> Bool {
   opaque
