@@ -30,6 +30,9 @@ pub spec fn Notes.slots(self, rank: Int) -> [u32] { @chains.slots(rank) }
 
 pub spec fn Notes.count(self, rank: Int, slot: u32) -> Int {
   opaque
+
+  claim result >= 0
+
   @slots(rank).count_of(slot)
 }
 

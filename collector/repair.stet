@@ -5,9 +5,10 @@
 // scanned in time, and the reference is repaired or noted then, at its new address. So no note is
 // ever left with the address of a slot in a released block.
 
-part proofs/repair
+part proofs/repair, proofs/repair_by_notes
 
 import ./census { Census, rank_of, settled }
+import ./copying { Outset }
 import ./layout { Layout, next_is_object, turn_at, word_at }
 import ./notes { Notes }
 import ./object { marked, null }
@@ -52,13 +53,27 @@ pub fn by_notes(
 ) {
   require notes.are_complete_before(window.end)
 
+  spec turn = first_copy.turn()
+  spec sound = plan.is_for(old space, census, window)
+    and plan.can_use_notes(old space.words, old notes, window, first_copy)
+  claim if sound { plan.is_done(space.words, notes) }
+
   for rank in window.start..window.end {
+    invariant if sound { plan.has_drained(space.words, notes, turn, rank) }
+
     while notes.newest(rank) is some(slots) {
+      invariant if sound { plan.has_drained(space.words, notes, turn, rank) }
+
+      spec before = Drained { words: space.words, notes, slots }
       redirect(edit space.words, slots)
       notes.drop_newest(rank)
+      proof if sound {
+        chunk_is_repaired(plan, before, space.words, notes, turn, rank)
+      }
     }
   }
 
+  proof if sound { draining_ends(plan, space.words, notes, turn) }
   scan_copies(edit space, edit notes, census, window, first_copy, plan)
 }
 
