@@ -48,7 +48,7 @@ pub fn Heap.collect_watching(edit self, after_pass: fn(Heap, Pass)) -> Report {
 
   peak_bytes = take_peak_bytes(@budget, @space, edit @notes)
   var report = Report { live_bytes: live_bytes(@census.tallies()), peak_bytes }
-  release_dead_blocks(edit @space, edit @census)
+  release.dead_blocks(edit @space, edit @census)
   @epoch += 1
 
   var start = 0
@@ -73,23 +73,6 @@ fn live_bytes(tallies: [Tally]) -> Int { tallies.sum(tally => Int(tally.live_wor
 fn take_peak_bytes(budget: Budget, space: Space, edit notes: Notes) -> Int {
   used_blocks = budget.block_count - space.free_count
   used_blocks * budget.block_bytes + notes.take_peak_bytes() + budget.table_bytes()
-}
-
-// A block with no survivors needs no pass, and releasing it first makes the windows larger.
-fn release_dead_blocks(edit space: Space, edit census: Census) {
-  claim space.free_count >= old space.free_count
-
-  for rank in 0..census.tallies().size {
-    tally = census.tallies()[rank]
-    if tally.live_words == 0 { release(edit space, edit census, tally.block) }
-  }
-}
-
-fn release(edit space: Space, edit census: Census, block: u32) {
-  claim space.free_count == old space.free_count + 1
-
-  census.settle(block)
-  space.release(block)
 }
 
 fn Heap.window_from(self, start: Size) -> Window {
@@ -130,7 +113,7 @@ fn Heap.evacuate(edit self, window: Window) -> Pass {
   }
 
   peak_bytes = take_peak_bytes(@budget, @space, edit @notes)
-  released_blocks = release_window(edit @space, edit @census, window)
+  released_blocks = release.emptied_blocks(edit @space, edit @census, window)
   @epoch += 1
 
   Pass {
@@ -139,24 +122,4 @@ fn Heap.evacuate(edit self, window: Window) -> Pass {
     rescanned,
     peak_bytes,
   }
-}
-
-// Returns how many blocks it released.
-fn release_window(edit space: Space, edit census: Census, window: Window) -> Int {
-  proved require window.start <= window.end <= census.tallies().size
-  claim result == blocks_with_survivors(census.tallies()[window.start..window.end])
-  claim space.free_count == old space.free_count + result
-
-  var released_blocks = 0
-  for rank in window.start..window.end {
-    invariant released_blocks == blocks_with_survivors(census.tallies()[window.start..rank])
-    invariant space.free_count == old space.free_count + released_blocks
-
-    tally = census.tallies()[rank]
-    if tally.live_words == 0 { continue }
-    release(edit space, edit census, tally.block)
-    released_blocks += 1
-  }
-
-  released_blocks
 }

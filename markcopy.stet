@@ -7,11 +7,12 @@ part collect
 
 import ./collector/budget as budgets { word_bytes }
 import ./collector/census { Census, Tally, settled }
-import ./collector/copying { Outset, blocks_with_survivors, copy_window }
+import ./collector/copying { Outset, copy_window }
 import ./collector/image { Image }
 import ./collector/marker { Marker }
 import ./collector/notes { Notes }
 import ./collector/object { marked, null }
+import ./collector/release
 import ./collector/repair { Plan }
 import ./collector/space { Space }
 import ./collector/stage { Stage }

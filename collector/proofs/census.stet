@@ -167,3 +167,45 @@ pub proof fn tallies_follow_header(
     )
   }
 }
+
+pub spec fn Census.has_tallies_of(self, other: Census) -> Bool { @by_rank == other.by_rank }
+
+// A block's tally stays right for as long as its objects and their marks are left alone.
+pub proof fn counts_are_kept(
+  before: Census,
+  was: Layout,
+  was_words: [u32],
+  after: Census,
+  now: Layout,
+  words: [u32],
+  first: Int,
+  next: Int,
+) {
+  require before.has_counted(was, was_words, first),
+    first <= next,
+    now.is_valid(),
+    now.has_shape_of(was),
+    after.has_tallies_of(before)
+  require every block, rank in after.ranks {
+    if next <= rank < settled {
+      rank_of(before.ranks, block) == rank and now.block(block) == was.block(block)
+    }
+  }
+
+  require every at in 0..now.size() {
+    if next <= rank_of(after.ranks, now.block_of(at)) < settled {
+      marked_size(now, words, at) == marked_size(was, was_words, at)
+    }
+  }
+
+  claim after.has_counted(now, words, next)
+
+  prove every block, rank in after.ranks {
+    if next <= rank < settled {
+      after.tally(rank).live_words
+        == marked_words(now, words, now.start_of(block), now.end_of(block))
+    }
+  } by {
+    counts_differ_at(was, was_words, now, words, now.start_of(block), now.end_of(block), -1)
+  }
+}
