@@ -32,6 +32,7 @@ pub data Report {
 // Frees every object that the roots don't reach, and packs the rest together. Every Ref from before
 // the call expires.
 pub fn Heap.collect(edit self) -> Report {
+  claim if (old self).is_sound() { @has_collected(old self) }
   claim never allocates
 
   @collect_watching((_, _) => {})
@@ -40,30 +41,77 @@ pub fn Heap.collect(edit self) -> Report {
 // Collects, and calls `after_pass` after each pass. It can read the whole heap, but the Refs that
 // it gets expire at the next pass.
 pub fn Heap.collect_watching(edit self, after_pass: fn(Heap, Pass)) -> Report {
+  spec sound = (old self).is_sound()
+  claim if sound { @has_collected(old self) }
+
+  // After each pass, the roots reach the same graph, and none of it is in a released block.
+  claim before Heap.show(between) {
+    if sound {
+      between.image().has_graph_of((old self).image()) and between.reaches_no_released_block()
+    }
+  }
+
   free_before = @space.free_count
-  @census.begin(@space.filled_blocks())
-  @space.begin_evacuation(proof_only(@roots))
-  @notes.restart(@census.tallies().size)
-  @marker.mark(@roots, edit @space, edit @census, edit @notes)
-
-  peak_bytes = take_peak_bytes(@budget, @space, edit @notes)
-  var report = Report { live_bytes: live_bytes(@census.tallies()), peak_bytes }
-  release.dead_blocks(edit @space, edit @census)
-  @epoch += 1
-
-  var start = 0
+  var report = @mark(), start = 0
   while report.live_bytes > 0 and start < @census.tallies().size {
+    invariant @epoch > old @epoch and report.live_bytes == live_bytes(@census.tallies())
+    invariant if sound {
+      @is_between_passes(start) and @space.original == (old self).image()
+    }
+
     window = @window_from(start)
     pass = @evacuate(window)
     report.passes += 1
     report.rescans += Int(pass.rescanned)
     report.peak_bytes = max(report.peak_bytes, pass.peak_bytes)
-    after_pass(self, pass)
+    proof if sound { can_be_read(self, window.end) }
+    @show(pass, after_pass)
     start = window.end
   }
 
+  proof if sound { collection_ends(self, start) }
   report.freed_blocks = @space.free_count - free_before
   report
+}
+
+// This is a function so that a claim can name its calls.
+fn Heap.show(self, pass: Pass, after_pass: fn(Heap, Pass)) { after_pass(self, pass) }
+
+// Marks the heap, and releases the blocks that have no survivors. Returns the report so far.
+fn Heap.mark(edit self) -> Report {
+  spec sound = (old self).is_sound()
+  claim if sound {
+    @is_between_passes(0) and @space.original == (old self).image()
+  }
+
+  claim @epoch > old @epoch and result.live_bytes == live_bytes(@census.tallies())
+
+  @census.begin(@space.filled_blocks())
+  @space.begin_evacuation(proof_only(@roots))
+  @notes.restart(@census.tallies().size)
+  prove if sound {
+    every rank in 0..@census.size() { @census.has_block(rank) }
+  }
+
+  proof if sound { nothing_is_counted(@space, @census) }
+  @marker.mark(@roots, edit @space, edit @census, edit @notes)
+
+  peak_bytes = take_peak_bytes(@budget, @space, edit @notes)
+  spec marked = Stage.of(@space, @census, @roots, 0)
+  spec counted = @census
+  proof if sound {
+    marked_heap_is_steady(@space, @census, @notes)
+    survivors_are_counted(marked, counted)
+  }
+
+  release.dead_blocks(edit @space, edit @census)
+  proof if sound {
+    release.harms_nothing(marked, counted, @space, @census, @notes)
+  }
+
+  @epoch += 1
+
+  Report { live_bytes: live_bytes(@census.tallies()), peak_bytes }
 }
 
 fn live_bytes(tallies: [Tally]) -> Int { tallies.sum(tally => Int(tally.live_words)) * word_bytes }
@@ -94,6 +142,12 @@ fn Heap.evacuate(edit self, window: Window) -> Pass {
     @space.block_words,
   )
 
+  spec sound = (old self).is_between_passes(window.start)
+  claim if sound { @is_between_passes(window.end) }
+
+  // Every Ref from before this pass expires.
+  claim @epoch > old @epoch
+
   first_copy = @space.position()
   spec outset = Outset {
     stage: Stage.of(@space, @census, @roots, window.start),
@@ -102,6 +156,7 @@ fn Heap.evacuate(edit self, window: Window) -> Pass {
   }
 
   copy_window(edit @space, @census.tallies()[window.start..window.end], proof_only(outset))
+  prove if sound { outset.has_reached(@space, window.end, 0) }
 
   rescanned = not @notes.are_complete_before(window.end)
   spec plan = Plan { stage: Stage.of(@space, @census, @roots, window.end), rescans: rescanned }
@@ -109,11 +164,25 @@ fn Heap.evacuate(edit self, window: Window) -> Pass {
   if rescanned {
     repair.by_rescan(edit @space, edit @notes, @census, window, proof_only(plan))
   } else {
+    proof if sound {
+      repair.notes_outlast_copying(outset, @space, @notes, window, first_copy)
+    }
+
     repair.by_notes(edit @space, edit @notes, @census, window, first_copy, proof_only(plan))
   }
 
   peak_bytes = take_peak_bytes(@budget, @space, edit @notes)
+  spec repaired = Stage.of(@space, @census, @roots, window.end)
+  proof if sound {
+    repair.repaired_heap_is_steady(plan, repaired, @notes)
+    later_counts_are_kept(outset, plan.stage, repaired)
+  }
+
   released_blocks = release.emptied_blocks(edit @space, edit @census, window)
+  proof if sound {
+    release.harms_nothing(repaired, outset.census, @space, @census, @notes)
+  }
+
   @epoch += 1
 
   Pass {

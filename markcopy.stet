@@ -3,19 +3,24 @@
 
 pub module
 
-part collect
+part collect, proofs/collect
 
 import ./collector/budget as budgets { word_bytes }
-import ./collector/census { Census, Tally, settled }
+import ./collector/census {
+  Census, Tally, counts_are_kept, marked_words, settled, zero_means_unmarked,
+}
 import ./collector/copying { Outset, copy_window }
-import ./collector/image { Image }
-import ./collector/marker { Marker }
+import ./collector/image { Image, blank_object_is_sound }
+import ./collector/layout { Object }
+import ./collector/marker { Marker, is_collecting }
 import ./collector/notes { Notes }
-import ./collector/object { marked, null }
+import ./collector/object { null }
 import ./collector/release
 import ./collector/repair { Plan }
 import ./collector/space { Space }
-import ./collector/stage { Stage }
+import ./collector/stage {
+  Stage, evacuated_heap_is_sound, marked_heap_is_steady, repaired_heap_has_graph,
+}
 import ./collector/window { Window, is_sure_to_fit, window_size }
 
 pub type BlockBytes = budgets.BlockBytes
@@ -44,7 +49,7 @@ pub unique type Heap {
   // The whole reserve is free between calls, and after each pass.
   claim @space.free_count >= @budget.reserve_blocks
   // A Ref that this heap gave out goes on being an object's address until it expires.
-  claim every pub method except [collect, collect_watching, payload] {
+  claim every pub method except [payload] {
     if (old self).is_sound() {
       every ref: Ref {
         if (old self).gave_out(ref) { @gave_out(ref) }
@@ -62,6 +67,7 @@ spec fn Heap.image(self) -> Image {
 pub spec fn Heap.is_sound(self) -> Bool {
   @space.is_valid()
     and @image().is_sound()
+    and @marker.is_idle()
     and @census.ranks.size == @space.layout.blocks.size
     and every block, rank in @census.ranks {
       rank == settled and not @space.layout.is_handed_over(block)
@@ -72,6 +78,21 @@ pub spec fn Heap.is_sound(self) -> Bool {
 pub spec fn Heap.gave_out(self, given: Ref?) -> Bool {
   ref = given else return true
   ref.epoch < @epoch or (ref.epoch == @epoch and @space.layout.is_object(ref.address))
+}
+
+// The roots reach the same graph as they did, nothing else is left, and every older Ref has
+// expired.
+pub spec fn Heap.has_collected(self, before: Heap) -> Bool {
+  @is_sound()
+    and @epoch > before.epoch
+    and @image().has_graph_of(before.image())
+    and @image().has_only_survivors_of(before.image())
+}
+
+spec fn Heap.reaches_no_released_block(self) -> Bool {
+  every address: u32 {
+    not (@image().reaches(address) and @space.is_free(@space.block_of(address)))
+  }
 }
 
 pub type NoRoom = full | larger_than_block
@@ -117,7 +138,12 @@ pub fn Heap.allocate(edit self, ref_count: Size, payload_words: Size) -> Ref fai
   if size > @space.block_words { fail :larger_than_block }
   if size > @space.room() and @space.free_count <= @budget.reserve_blocks { fail :full }
 
-  Ref { address: @space.place_blank(ref_count, payload_words), epoch: @epoch }
+  address = @space.place_blank(ref_count, payload_words)
+  proof if (old self).is_sound() {
+    blank_object_is_sound((old self).image(), @image(), Object { address, ref_count, size })
+  }
+
+  Ref { address, epoch: @epoch }
 }
 
 pub fn Heap.root(self, index: Size) -> Ref? {

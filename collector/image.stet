@@ -1,7 +1,7 @@
 // A heap's objects and roots at one moment. The package's main claims are stated in these terms,
 // and none of it is built.
 
-import ./layout { Layout, word_at }
+import ./layout { Layout, Object, word_at }
 import ./object { deferred, marked, null }
 
 pub spec data Image { layout: Layout, words: List<u32>, roots: List<u32> }
@@ -99,6 +99,31 @@ pub spec fn Image.has_only_survivors_of(self, original: Image) -> Bool {
         }
       }
     }
+}
+
+// A blank object has been put where there was none, and nothing else has changed.
+pub spec fn Image.has_added(self, before: Image, added: Object) -> Bool {
+  header = @word(added.address)
+  @roots == before.roots
+    and @layout.size() == before.layout.size()
+    and @layout.is_object(added.address)
+    and added.has_header(header)
+    and not object.has(header, marked)
+    and not object.has(header, deferred)
+    and every at in 0..@layout.size() {
+      if added.address <= at < added.end() {
+        not before.layout.is_used(at)
+          and @layout.owner(at) == added
+          and (at == added.address or @word(at) == if @layout.is_slot(at) { null } else { 0 })
+      } else {
+        @layout.owner(at) == before.layout.owner(at) and @word(at) == before.word(at)
+      }
+    }
+}
+
+pub proof fn blank_object_is_sound(before: Image, after: Image, added: Object) {
+  require before.is_sound(), after.has_added(before, added)
+  claim after.is_sound()
 }
 
 // These two rules are all that marking needs to know of `reaches`.

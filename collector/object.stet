@@ -18,6 +18,8 @@ pub const deferred: u32 = 1 << 30
 
 pub fn header(ref_count: Int, payload_words: Int) -> u32 {
   require 0 <= ref_count <= count_mask, 0 <= payload_words <= count_mask
+  claim result & count_mask == ref_count and size(result) == 1 + ref_count + payload_words
+  claim not has(result, marked) and not has(result, deferred)
 
   u32(ref_count) | (u32(payload_words) << count_bits)
 }

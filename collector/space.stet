@@ -49,6 +49,7 @@ pub spec fn Space.is_valid(self) -> Bool {
   @layout.is_valid()
     and @words.size == @layout.size()
     and @used_words.size == count
+    and @filled.size <= null
     and @filled_count <= @filled.size
     and @free_count <= @free.size
     and (every i in 0..@free_count { @free[i] < count and @layout.block(@free[i]).used_words == 0 })
@@ -117,6 +118,10 @@ pub inline fn Space.header_in_walk(self, address: Int) -> u32 {
 
 pub fn Space.filled_blocks(self) -> [u32] { @filled[..@filled_count] }
 
+pub spec fn Space.is_free(self, block: Int) -> Bool {
+  any i, each in @free { i < @free_count and each == block }
+}
+
 // How many words are left in the open block.
 pub fn Space.room(self) -> Int { @end - @top }
 
@@ -136,7 +141,10 @@ pub spec fn Space.next_turn(self) -> Int {
 
 // Every object that's placed from now on comes at or after this position.
 pub fn Space.position(self) -> Position {
-  claim if @is_valid() { result.turn() == @next_turn() }
+  claim if @is_valid() {
+    result.turn() == @next_turn() and result.index <= null and result.offset <= @block_words
+  }
+
   claim if @is_valid() {
     every at in 0..@layout.size() {
       if @layout.is_used(at) { @layout.turn(at) < result.turn() }
