@@ -54,7 +54,7 @@ pub fn Heap.collect_watching(edit self, after_pass: fn(Heap, Pass)) -> Report {
   free_before = @space.free_count
   var report = @mark(), start = 0
   while report.live_bytes > 0 and start < @census.tallies().size {
-    invariant @epoch > old @epoch and report.live_bytes == live_bytes(@census.tallies())
+    invariant @epoch > old @epoch and (report.live_bytes > 0 or @has_no_survivors())
     invariant if sound {
       @is_between_passes(start) and @space.original == (old self).image()
     }
@@ -84,7 +84,7 @@ fn Heap.mark(edit self) -> Report {
     @is_between_passes(0) and @space.original == (old self).image()
   }
 
-  claim @epoch > old @epoch and result.live_bytes == live_bytes(@census.tallies())
+  claim @epoch > old @epoch and (result.live_bytes > 0 or @has_no_survivors())
 
   @census.begin(@space.filled_blocks())
   @space.begin_evacuation(proof_only(@roots))

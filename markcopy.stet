@@ -89,6 +89,16 @@ pub spec fn Heap.has_collected(self, before: Heap) -> Bool {
     and @image().has_only_survivors_of(before.image())
 }
 
+spec fn word_for(target: Ref?) -> u32 { target?.address else null }
+
+spec fn Heap.stands_for(self, target: Ref?, word: u32) -> Bool {
+  if target is some(ref) {
+    ref.address == word and word != null and ref.epoch == @epoch
+  } else {
+    word == null
+  }
+}
+
 spec fn Heap.reaches_no_released_block(self) -> Bool {
   every address: u32 {
     not (@image().reaches(address) and @space.is_free(@space.block_of(address)))
@@ -132,6 +142,12 @@ fn first_epoch() -> Int { Random.below(1 << 62) }
 // of those, and 4 for a header. This never collects, so if the heap is full, collect and try again.
 pub fn Heap.allocate(edit self, ref_count: Size, payload_words: Size) -> Ref fails NoRoom {
   claim if (old self).is_sound() { @is_sound() and (fails or @gave_out(result)) }
+  claim if (old self).is_sound() and succeeds {
+    added = Object { address: result.address, ref_count, size: 1 + ref_count + payload_words }
+    result.epoch == @epoch and @image().has_added((old self).image(), added)
+  }
+
+  claim if fails { @image() == (old self).image() }
   claim never allocates
 
   size = 1 + ref_count + payload_words
@@ -148,6 +164,7 @@ pub fn Heap.allocate(edit self, ref_count: Size, payload_words: Size) -> Ref fai
 
 pub fn Heap.root(self, index: Size) -> Ref? {
   require index < @budget.root_count
+  claim @stands_for(result, @roots[index])
   claim if @is_sound() { @gave_out(result) }
   claim never allocates
 
@@ -156,6 +173,8 @@ pub fn Heap.root(self, index: Size) -> Ref? {
 
 pub fn Heap.set_root(edit self, index: Size, target: Ref?) {
   require index < @budget.root_count
+  claim @image()
+    == Image { ..(old self).image(), roots: (old @roots).with_item_at(index, word_for(target)) }
   claim if (old self).is_sound() and (old self).gave_out(target) { @is_sound() }
   claim never allocates
 
@@ -163,6 +182,10 @@ pub fn Heap.set_root(edit self, index: Size, target: Ref?) {
 }
 
 pub fn Heap.ref_count(self, holder: Ref) -> Int {
+  claim if @is_sound() and @gave_out(holder) {
+    result == @space.layout.owner(holder.address).ref_count
+  }
+
   claim never allocates
 
   object.ref_count(@space.words[@address_of(holder)])
@@ -170,6 +193,7 @@ pub fn Heap.ref_count(self, holder: Ref) -> Int {
 
 // Reads one of an object's references.
 pub fn Heap.ref(self, holder: Ref, index: Size) -> Ref? {
+  claim @stands_for(result, @image().word(holder.address + 1 + index))
   claim if @is_sound() and @gave_out(holder) { @gave_out(result) }
   claim never allocates
 
@@ -177,6 +201,8 @@ pub fn Heap.ref(self, holder: Ref, index: Size) -> Ref? {
 }
 
 pub fn Heap.set_ref(edit self, holder: Ref, index: Size, target: Ref?) {
+  spec words = (old @space.words).with_item_at(holder.address + 1 + index, word_for(target))
+  claim @image() == Image { ..(old self).image(), words }
   claim if (old self).is_sound() and (old self).gave_out(holder) and (old self).gave_out(target) {
     @is_sound()
   }
@@ -192,6 +218,14 @@ pub fn Heap.payload(self, holder: Ref) -> edit [u32] {
   address = @address_of(holder)
   header = @space.words[address]
   @space.words[address + 1 + object.ref_count(header)..address + object.size(header)]
+}
+
+pub proof fn payload_is_rest_of_object(heap: Heap, holder: Ref) {
+  spec owner = heap.space.layout.owner(holder.address)
+
+  require heap.is_sound(), heap.gave_out(holder), holder.epoch == heap.epoch
+
+  claim heap.payload(holder) == heap.space.words[holder.address + 1 + owner.ref_count..owner.end()]
 }
 
 // Which block an object is in, from 0 up to `budget.block_count`.
