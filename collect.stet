@@ -33,6 +33,7 @@ pub data Report {
 // the call expires.
 pub fn Heap.collect(edit self) -> Report {
   claim if (old self).is_sound() { @has_collected(old self) }
+  claim result.peak_bytes <= @budget.limit_bytes
   claim never allocates
 
   @collect_watching((_, _) => {})
@@ -43,6 +44,8 @@ pub fn Heap.collect(edit self) -> Report {
 pub fn Heap.collect_watching(edit self, after_pass: fn(Heap, Pass)) -> Report {
   spec sound = (old self).is_sound()
   claim if sound { @has_collected(old self) }
+  claim result.peak_bytes <= @budget.limit_bytes
+  claim result.passes == Heap.evacuate.calls.size and result.passes == Heap.show.calls.size
 
   // After each pass, the roots reach the same graph, and none of it is in a released block.
   claim before Heap.show(between) {
@@ -54,6 +57,8 @@ pub fn Heap.collect_watching(edit self, after_pass: fn(Heap, Pass)) -> Report {
   free_before = @space.free_count
   var report = @mark(), start = 0
   while report.live_bytes > 0 and start < @census.tallies().size {
+    invariant report.peak_bytes <= @budget.limit_bytes
+    invariant report.passes == Heap.evacuate.calls.size and report.passes == Heap.show.calls.size
     invariant @epoch > old @epoch and (report.live_bytes > 0 or @has_no_survivors())
     invariant if sound {
       @is_between_passes(start) and @space.original == (old self).image()
@@ -84,6 +89,7 @@ fn Heap.mark(edit self) -> Report {
     @is_between_passes(0) and @space.original == (old self).image()
   }
 
+  claim result.passes == 0 and result.peak_bytes <= @budget.limit_bytes
   claim @epoch > old @epoch and (result.live_bytes > 0 or @has_no_survivors())
 
   @census.begin(@space.filled_blocks())
@@ -119,6 +125,8 @@ fn live_bytes(tallies: [Tally]) -> Int { tallies.sum(tally => Int(tally.live_wor
 // The peak of a marking or a pass, which calls this just before it releases blocks. It's exact
 // because neither adds or frees a note until it has taken all the blocks that it needs.
 fn take_peak_bytes(budget: Budget, space: Space, edit notes: Notes) -> Int {
+  claim if notes.pool_bytes() == budget.notes_bytes { result <= budget.limit_bytes }
+
   used_blocks = budget.block_count - space.free_count
   used_blocks * budget.block_bytes + notes.take_peak_bytes() + budget.table_bytes()
 }
@@ -144,6 +152,7 @@ fn Heap.evacuate(edit self, window: Window) -> Pass {
 
   spec sound = (old self).is_between_passes(window.start)
   claim if sound { @is_between_passes(window.end) }
+  claim result.peak_bytes <= @budget.limit_bytes
 
   // Every Ref from before this pass expires.
   claim @epoch > old @epoch

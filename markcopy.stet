@@ -48,6 +48,9 @@ pub unique type Heap {
 }
   // The whole reserve is free between calls, and after each pass.
   claim @space.free_count >= @budget.reserve_blocks
+  // The blocks and the notes have just the memory that the budget allows them.
+  claim @space.words.size * word_bytes == @budget.block_count * @budget.block_bytes
+  claim @notes.pool_bytes() == @budget.notes_bytes
   // A Ref that this heap gave out goes on being an object's address until it expires.
   claim every pub method except [payload] {
     if (old self).is_sound() {
@@ -119,7 +122,10 @@ NoRoom is Shown {
 // Takes all the memory that the heap will ever use, which is at most `limit_bytes`.
 pub fn Heap.new(limit_bytes: Int, options: Options = Options {}) -> Heap fails BadLimit
     uses Random {
-  claim if succeeds { result.budget.total_bytes() <= limit_bytes }
+  claim if succeeds {
+    result.budget.total_bytes() <= limit_bytes and result.budget.limit_bytes == limit_bytes
+  }
+
   claim if succeeds { result.is_sound() }
 
   budget = Budget.new(limit_bytes, options)

@@ -24,6 +24,11 @@ pub type Notes {
 }
   claim @chains.are_in(@pool, @heads, @free_head)
   claim every rank in @horizon..@heads.size { @heads[rank] == 0 }
+  // The count of chunks is that of the ones that aren't on the free list.
+  claim @used_chunks + @chains.free_length == @chains.links.size
+  claim @used_chunks <= @peak_chunks <= @chains.links.size
+
+pub spec fn Notes.pool_bytes(self) -> Int { @pool.size * word_bytes }
 
 // The slots that are noted for a block, oldest first.
 pub spec fn Notes.slots(self, rank: Int) -> [u32] { @chains.slots(rank) }
@@ -41,6 +46,7 @@ pub spec fn Notes.older_slots(self, rank: Int) -> [u32] { @chains.older(rank) }
 
 pub fn Notes.new(notes_bytes: Size, block_count: Size) -> Notes {
   require notes_bytes % chunk_bytes == 0
+  claim result.pool_bytes() == notes_bytes
 
   // Each chunk starts on the free list, linked to the one that ends where it begins.
   pool = List.filled_by(notes_bytes / word_bytes, i => u32(i))

@@ -72,6 +72,7 @@ pub spec fn Space.is_valid(self) -> Bool {
 
 pub fn Space.new(budget: Budget) -> Space {
   claim result.is_valid() and result.free_count == budget.block_count
+  claim result.words.size * word_bytes == budget.block_count * budget.block_bytes
   claim result.layout == Layout.empty(result.layout.shift, budget.block_count)
 
   count = budget.block_count
