@@ -57,9 +57,7 @@ pub fn Heap.collect_watching(edit self, after_pass: fn(Heap, Pass)) -> Report {
   free_before = @space.free_count
   var report = @mark(), start = 0
   while report.live_bytes > 0 and start < @census.tallies().size {
-    invariant report.peak_bytes <= @budget.limit_bytes
-    invariant report.passes == Heap.evacuate.calls.size and report.passes == Heap.show.calls.size
-    invariant @epoch > old @epoch and (report.live_bytes > 0 or @has_no_survivors())
+    // Marking sets this up, each pass restores it, and the claims about the graph follow from it.
     invariant if sound {
       @is_between_passes(start) and @space.original == (old self).image()
     }

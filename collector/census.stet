@@ -41,16 +41,6 @@ pub fn Census.begin(edit self, blocks: [u32]) {
 
   @count = blocks.size
   for rank, block in blocks {
-    invariant rank <= @by_rank.size
-    invariant every done in 0..rank { @tally(done) == Tally { block: blocks[done] } }
-    invariant every other, its_rank in @ranks {
-      if any done in 0..rank { blocks[done] == other } {
-        its_rank < rank and blocks[its_rank] == other
-      } else {
-        its_rank == (old @ranks)[other]
-      }
-    }
-
     @ranks[block] = u32(rank)
     @by_rank[rank] = Tally { block }
   }

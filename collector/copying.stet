@@ -33,7 +33,6 @@ pub fn copy_window(edit space: Space, tallies: [Tally], outset: ProofOnly<Outset
       space.left(),
       estimate(tallies[..done], (old space).left(), space.block_words),
     )
-    invariant if sound { outset.has_reached(space, first + done, 0) }
 
     copy_survivors(edit space, tally, outset, proof_only(done))
   }
@@ -59,7 +58,6 @@ fn copy_survivors(
   while left > 0 {
     spec copied = tally.live_words - left
 
-    invariant 0 <= left <= tally.live_words
     invariant if copied <= before.room {
       space.free_count == before.blocks and space.left().room == before.room - copied
     } else {

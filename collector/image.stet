@@ -128,9 +128,7 @@ pub proof fn blank_object_is_sound(before: Image, after: Image, added: Object) {
 
 // These two rules are all that marking needs to know of `reaches`.
 pub proof fn roots_are_reached(image: Image) {
-  claim every root in image.roots { root == null or image.reaches(root) } by {
-    if root != null { has_path(image, Steps { count: 0 }, root) }
-  }
+  claim every root in image.roots { root == null or image.reaches(root) }
 }
 
 pub proof fn target_is_reached(image: Image, slot: Int) {

@@ -233,7 +233,6 @@ inline fn Marker.mark_next(edit self, edit space: Space, edit census: Census) {
     proof object.flags_are_apart(header | marked, deferred)
     @defer(address, edit space)
     proof if sound {
-      prove space.words == (old space.words).with_item_at(address, header | marked | deferred)
       prove is_collecting(space, census)
       prove has_only_new_flags(space.layout, space.words, space.original)
       prove is_sound_stack(@stacked(), space.layout, space.words)

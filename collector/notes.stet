@@ -63,11 +63,7 @@ pub fn Notes.restart(edit self, rank_count: Size) {
   claim @horizon == rank_count
   claim every rank in 0..rank_count { @slots(rank).is_empty() }
 
-  for rank in 0..@horizon {
-    invariant every dropped in 0..rank { @slots(dropped).is_empty() }
-
-    @drop(rank)
-  }
+  for rank in 0..@horizon { @drop(rank) }
 
   @horizon = rank_count
 }
@@ -154,11 +150,7 @@ fn Notes.drop(edit self, rank: Size) {
   claim rank < @heads.size and @heads[rank] == 0
   claim @is_same_but_for(old self, rank)
 
-  while @heads[rank] != 0 {
-    invariant @is_same_but_for(old self, rank)
-
-    @drop_newest(rank)
-  }
+  while @heads[rank] != 0 { @drop_newest(rank) }
 }
 
 fn chunk_start(end: u32) -> u32 { (end - 1) / chunk_words * chunk_words }

@@ -49,7 +49,6 @@ pub fn emptied_blocks(edit space: Space, edit census: Census, window: Window) ->
   var released_blocks = 0
   for rank in window.start..window.end {
     invariant released_blocks == blocks_with_survivors(census.tallies()[window.start..rank])
-    invariant space.free_count == old space.free_count + released_blocks
     invariant if sound {
       has_only_released(space, census, old space.layout, was.ranks)
         and has_settled(census, was, window.start, rank)

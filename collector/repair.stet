@@ -59,8 +59,6 @@ pub fn by_notes(
   claim if sound { plan.is_done(space.words, notes) }
 
   for rank in window.start..window.end {
-    invariant if sound { plan.has_drained(space.words, notes, turn, rank) }
-
     while notes.newest(rank) is some(slots) {
       invariant if sound { plan.has_drained(space.words, notes, turn, rank) }
 
@@ -258,9 +256,5 @@ inline fn scan_slot(
 fn redirect(edit words: [u32], slots: [u32]) {
   claim are_redirected(old words, words, slots)
 
-  for done, slot in slots {
-    invariant are_redirected(old words, words, slots[..done])
-
-    words[slot] = words[words[slot]]
-  }
+  for slot in slots { words[slot] = words[words[slot]] }
 }

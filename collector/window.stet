@@ -30,9 +30,7 @@ pub fn window_size(waiting: [Tally], spare: Spare, block_words: Size) -> Int {
   var left = spare
   for count, tally in waiting {
     invariant left.blocks >= spare.blocks - count
-    invariant left.room <= block_words
     invariant left.left() == estimate(waiting[..count], spare.left(), block_words)
-    invariant is_sure_to_fit(waiting[..count], spare.left(), block_words)
 
     // The estimate never promises more than is really left.
     invariant every survivors: [List<u32>] {

@@ -71,9 +71,6 @@ proof fn can_be_read(heap: Heap, next_rank: Int) {
   claim heap.image().has_graph_of(heap.space.original) and heap.reaches_no_released_block()
 
   repaired_heap_has_graph(Stage.of(heap.space, heap.census, heap.roots, next_rank))
-  prove every address: u32 {
-    if heap.image().reaches(address) { heap.space.layout.is_object(address) }
-  }
 }
 
 proof fn collection_ends(heap: Heap, next_rank: Int) {

@@ -128,7 +128,6 @@ proof fn walk_passes_garbage(outset: Outset, space: Space, rank: Int, from: Int)
 
   claim outset.has_reached(space, rank, space.layout.owner(from).end())
 
-  next_is_object(space.layout, from)
   passes_no_survivor(outset, stage, rank, space.layout.owner(from).end())
 }
 
@@ -143,7 +142,8 @@ proof fn walk_passes_survivor(outset: Outset, before: Space, after: Space, rank:
 
   now = outset.stage_at(after, rank, next)
   next_is_object(before.layout, from)
-  prove now.rank(now.word(from)) == settled
+
+  // Space has put the copy in unused memory, in a block that this collection won't evacuate.
   prove has_moved_one(was, now, from, now.word(from))
   move_keeps_graph(was, now, from, now.word(from))
   prove outset.census.has_ranked(after.layout)

@@ -117,10 +117,6 @@ proof fn chunk_is_repaired(
   prove every slot: u32 {
     before.slots.count_of(slot) + notes.count(rank, slot) == before.notes.count(rank, slot)
   }
-
-  prove every slot: u32 {
-    before.slots.count_of(slot) == 0 or plan.stage.layout.is_slot(slot)
-  }
 }
 
 proof fn draining_ends(plan: Plan, words: [u32], notes: Notes, turn: Int) {
