@@ -260,6 +260,12 @@ test "after every pass, notes that overflow leave the same words as ample ones" 
   for chunks in [0, 1, 3, 8] { expect layouts_by_pass(seed, chunks * 64) == expected }
 }
 
+test "a tangle can overflow the largest of those pools" {
+  var heap = small_heap(20, notes_bytes: 8 * 64)
+  fill_with_tangle(edit heap, 1, first: 0)
+  expect heap.collect().rescans > 0
+}
+
 test "the peak counts the window's copies and the notes" {
   var heap = small_heap(15, notes_bytes: 20 * 64)
   expect heap.collect().peak_bytes == heap.budget.table_bytes()
@@ -380,4 +386,17 @@ test "a reference can't be written over the payload" {
   })
 
   expect message == "the object has no reference with that index"
+}
+
+test "copying stops at an object that marking didn't count" {
+  message = refusal(() => {
+    var heap = small_heap(2)
+    dead = heap.allocate(0, 3)
+    live = heap.allocate(0, 0)
+    heap.set_root(0, live)
+    heap.space.words[dead.address] |= object.marked
+    _ = heap.collect()
+  })
+
+  expect message == "a survivor wasn't counted"
 }
