@@ -49,7 +49,7 @@ fn main() {
 ```
 
 **A collection moves objects, so a `Ref` from before it panics if it's used.** Keep what you need in a
-root, and read it again. An index that's out of range panics too.
+root, and read it again. A `Ref` from another heap panics too, as does an index that's out of range.
 
 | Call | What it does |
 |-|-|
@@ -83,22 +83,48 @@ root, and read it again. An index that's out of range panics too.
 | worst | 100% | any older object | 49 | 6 | 1.4 s |
 
 ## What's proved
-- **A window's survivors fit.** Whatever their sizes, placing them in order never takes more blocks
-  than are free, and a window isn't empty while a block is free and another is waiting. That's given
-  the counts from marking. That those are right, and that a pass copies just the objects that were
-  counted, is only tested.
-- **The budget is within the limit.** The blocks, notes and tables that it allows for add up to no more
-  than the limit. That `Heap.new` asks its host for no more than the budget is only tested, by
-  measuring it.
+These hold for every heap, whatever is in it:
+- **A collection never runs out of room.** A window's survivors fit, whatever their sizes, and copying
+  never asks for a block that isn't free. No window is empty. Each pass gives back at least as many
+  blocks as it took, so the whole reserve is free after each pass and each call.
+- **The budget is within the limit,** and so is every peak that's reported. The blocks and the notes are
+  just as large as the budget says.
 - **A heap never grows.** `allocate`, `collect`, and reading or writing a reference or a root take no
   memory from the host.
+- **The report's `passes` is the number that were made,** and every pass expires the `Ref`s from before it.
+
+These hold for a *sound* heap, in which every reference is none or is to an object. A new heap is proved
+to be sound, and every call to keep it so, as long as it's given that heap's own `Ref`s.
+- **After each pass, no live reference points into a released block.**
+- **Nothing that you can reach is lost or changed.** After each pass and at the end, the roots reach the
+  same graph, with the same payloads, and no object has been doubled. That's so whether the references
+  were repaired from notes or by a rescan, and however often the mark stack overflowed.
+- **All garbage is freed.** Each object that's left is a different one of those that were reachable.
+- **Marking's counts are right, and a pass copies just what was counted.**
+- **`allocate`, `set_root` and `set_ref` change just what they say,** and writing a payload keeps the
+  heap sound.
+
+The proofs stop here:
+- They're about calls that return. That a collection always finishes, and never panics at an index or
+  a sum, is only tested.
+- The claims of `collect_watching` are proved for the callbacks in this project.
+- They don't cover another heap's `Ref` that gets past the check below.
+
+The main claims are in markcopy.stet and collect.stet, and collector/image.stet defines their terms. The
+folders named proofs/ hold the rest of the argument. `stet doc FILE --code` shows a file without it.
 
 ## What's only tested
 tests/model.tests runs random programs on a heap and on a plain graph, with reserves, notes and mark
-stacks down to the smallest. It checks that:
-- after each pass, everything reachable is intact, and no live reference points into a released block
-- all garbage is freed, and the survivors are packed together
-- a collection rescans just when its notes don't fit, and gives the same result
-- the report is right. The peak is compared exactly when the notes fit, and with bounds when they don't.
+stacks down to the smallest. With markcopy.tests, it checks that:
+- the rest of the report is exact, and so is each pass's. That includes the true peak, even when the
+  notes overflow
+- a pass rescans just when its window's notes were dropped
+- after each pass, notes that overflow leave the same words in the same places as ample ones
+- survivors are packed together, in the order that they were allocated in
+- `allocate` fails only when the object doesn't fit
+- `Heap.new` asks its host for no more than the budget, tables included
 
-Indexes, arithmetic, and `Ref`s that are expired or from another heap are checked at run time.
+## What's checked at run time
+- A `Ref` that has expired, or is from another heap, panics before anything is changed. Each use of
+  another heap's has one chance in 2^62 of getting through.
+- Indexes and arithmetic are checked, and copying checks each survivor against its block's count.
