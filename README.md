@@ -19,7 +19,8 @@ live, and a dot is a free block. These are some of its rows:
 ## Using it
 In your project, run `stet add DIR local/markcopy`, where DIR is this folder. Then write
 `may use Random` below its entry in your package.stet. Each heap draws one random number, by which it
-tells its own `Ref`s from another heap's.
+tells its own `Ref`s from another heap's. Your first `stet prove` repeats some of this package's proofs,
+which takes about half a minute.
 
 ```stet
 import local/markcopy { Heap, Ref }

@@ -44,6 +44,7 @@ pub fn Heap.collect(edit self) -> Report {
 pub fn Heap.collect_watching(edit self, after_pass: fn(Heap, Pass)) -> Report {
   spec sound = (old self).is_sound()
   claim if sound { @has_collected(old self) }
+  claim @epoch > old @epoch
   claim result.peak_bytes <= @budget.limit_bytes
   claim result.passes == Heap.evacuate.calls.size and result.passes == Heap.show.calls.size
 
