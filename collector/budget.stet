@@ -71,6 +71,16 @@ pub fn Budget.new(limit_bytes: Int, options: Options = Options {}) -> Budget fai
     result.total_bytes() + options.block_bytes + table_bytes_per_block > limit_bytes
   }
 
+  // Each time the reserve, the notes or the mark stack fills up, it may cost a walk through the
+  // whole heap. By default they keep pace with it, so that a larger heap needs no more walks.
+  claim if succeeds {
+    heap_bytes = result.block_count * result.block_bytes
+    (options.reserve_bytes is not none or result.block_count < 50 * (result.reserve_blocks + 1))
+      and (options.notes_bytes is not none or heap_bytes < 50 * (result.notes_bytes + chunk_bytes))
+      and (options.mark_stack_size != Options {}.mark_stack_size
+        or heap_bytes < 400 * (result.mark_stack_size + 1) * word_bytes)
+  }
+
   if limit_bytes > max_limit_bytes { fail :too_large }
   if limit_bytes < 0 { fail :too_small }
 
