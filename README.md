@@ -1,6 +1,6 @@
 # markcopy
 A mark-copy garbage collector for a simulated heap, as a Stet package. A copying collector usually
-keeps half of its memory empty. This one keeps 2% empty, and leaves about 96% for objects.
+keeps half of its memory empty. This one keeps 2% empty, and leaves about 95% for objects.
 
 It marks the heap once, counting each block's live bytes and noting the references that will need
 repair. Then it copies one *window* of blocks at a time, as many as are sure to fit in the free ones,
@@ -69,7 +69,7 @@ root, and read it again. A `Ref` from another heap panics too, as does an index 
 | `reserve_bytes` | 2% of the limit | At least one block is kept. Less means more passes. |
 | `notes_bytes` | 2% of the limit | Less means more rescans. With 0, every pass may need one. |
 | `root_count` | 256 | Each pass reads all of the roots. |
-| `mark_stack_size` | 1024 | An overflow only slows marking down. |
+| `mark_stack_size` | what fits in 0.5% of the limit, but at least 1024 | Each entry takes 4 bytes. An overflow may cost a walk through the heap, so a small stack in a large heap can be very slow. |
 
 ## Speed
 `stet build bench/main.stet -o tmp/bench && tmp/bench 256` collects full heaps of 256 MiB, each with

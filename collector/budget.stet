@@ -30,8 +30,9 @@ pub data Options {
   notes_bytes: Size? = none,
   // How many references the program can keep outside the heap across a collection.
   root_count: Size = 256,
-  // How many objects can wait on the mark stack. More than that only slows marking down.
-  mark_stack_size: Size = 1024,
+  // How many objects can wait on the mark stack. An overflow may cost a walk through the heap. The
+  // default is as many as fit in 0.5% of the limit, but at least 1024.
+  mark_stack_size: Size? = none,
 }
 
 // How a limit is spent.
@@ -77,17 +78,18 @@ pub fn Budget.new(limit_bytes: Int, options: Options = Options {}) -> Budget fai
     heap_bytes = result.block_count * result.block_bytes
     (options.reserve_bytes is not none or result.block_count < 50 * (result.reserve_blocks + 1))
       and (options.notes_bytes is not none or heap_bytes < 50 * (result.notes_bytes + chunk_bytes))
-      and (options.mark_stack_size != Options {}.mark_stack_size
-        or heap_bytes < 400 * (result.mark_stack_size + 1) * word_bytes)
+      and (options.mark_stack_size is not none
+        or heap_bytes < 200 * (result.mark_stack_size + 1) * word_bytes)
   }
 
   if limit_bytes > max_limit_bytes { fail :too_large }
   if limit_bytes < 0 { fail :too_small }
 
-  Options { block_bytes, root_count, mark_stack_size, .. } = options
+  Options { block_bytes, root_count, .. } = options
   default_share = limit_bytes / 50
   reserve_blocks = max(1, (options.reserve_bytes else default_share) / block_bytes)
   notes_bytes = (options.notes_bytes else default_share) / chunk_bytes * chunk_bytes
+  mark_stack_size = options.mark_stack_size else max(1024, limit_bytes / 200 / word_bytes)
   rest = limit_bytes - record_bytes - (root_count + mark_stack_size) * word_bytes - notes_bytes
   block_count = rest / (block_bytes + table_bytes_per_block)
   if block_count <= reserve_blocks { fail :too_small }
