@@ -128,6 +128,13 @@ pub fn Heap.new(limit_bytes: Int, options: Options = Options {}) -> Heap fails B
 
   claim if succeeds { result.is_sound() }
 
+  // It accepts just the limits that a budget does, and divides them in the same way.
+  claim if Budget.new(limit_bytes, options) succeeds {
+    succeeds and result.budget == Budget.new(limit_bytes, options)
+  } else {
+    fails
+  }
+
   budget = Budget.new(limit_bytes, options)
   Heap {
     budget,

@@ -66,6 +66,7 @@ BadLimit is Shown {
 pub fn Budget.new(limit_bytes: Int, options: Options = Options {}) -> Budget fails BadLimit {
   claim if succeeds { result.limit_bytes == limit_bytes }
   claim if options == Options {} and 1 << 20 <= limit_bytes <= max_limit_bytes { succeeds }
+  claim if succeeds { result.follows(options) }
 
   // Not even one more block would fit.
   claim if succeeds {
@@ -103,6 +104,15 @@ pub fn Budget.new(limit_bytes: Int, options: Options = Options {}) -> Budget fai
     root_count,
     mark_stack_size,
   }
+}
+
+// Each option that's given is met, but for rounding.
+spec fn Budget.follows(self, options: Options) -> Bool {
+  @block_bytes == options.block_bytes
+    and @root_count == options.root_count
+    and (if options.mark_stack_size is some(size) { @mark_stack_size == size })
+    and (if options.notes_bytes is some(bytes) { bytes - chunk_bytes < @notes_bytes <= bytes })
+    and if options.reserve_bytes is some(bytes) { @reserve_blocks == max(1, bytes / @block_bytes) }
 }
 
 // The bookkeeping apart from the notes: the roots, the mark stack and the tables of blocks.
