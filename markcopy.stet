@@ -15,6 +15,7 @@ import ./collector/layout { Object }
 import ./collector/marker { Marker, is_collecting }
 import ./collector/notes { Notes }
 import ./collector/object { null }
+import ./collector/packing { after_object }
 import ./collector/release
 import ./collector/repair { Plan }
 import ./collector/space { Space }
@@ -50,7 +51,11 @@ pub unique type Heap {
   claim @space.free_count >= @budget.reserve_blocks
   // The blocks and the notes have just the memory that the budget allows them.
   claim @space.words.size * word_bytes == @budget.block_count * @budget.block_bytes
+  claim @space.block_words * word_bytes == @budget.block_bytes
   claim @notes.pool_bytes() == @budget.notes_bytes
+  // The budget is fixed, and only a collection expires a Ref.
+  claim every pub method except [payload] { @budget == old @budget }
+  claim every pub method except [payload, collect, collect_watching] { @epoch == old @epoch }
   // A Ref that this heap gave out goes on being an object's address until it expires.
   claim every pub method except [payload] {
     if (old self).is_sound() {
@@ -100,6 +105,11 @@ spec fn Heap.stands_for(self, target: Ref?, word: u32) -> Bool {
   } else {
     word == null
   }
+}
+
+// The Ref hasn't expired, and its object has a reference with this index.
+spec fn Heap.has_slot(self, holder: Ref, index: Int) -> Bool {
+  holder.epoch == @epoch and index < @space.layout.owner(holder.address).ref_count
 }
 
 spec fn Heap.reaches_no_released_block(self) -> Bool {
@@ -160,7 +170,18 @@ pub fn Heap.allocate(edit self, ref_count: Size, payload_words: Size) -> Ref fai
     result.epoch == @epoch and @image().has_added((old self).image(), added)
   }
 
-  claim if fails { @image() == (old self).image() }
+  // It fails just if the object doesn't fit, and then changes nothing.
+  spec words = 1 + ref_count + payload_words
+  spec left = after_object((old @space).left(), words, (old @space).block_words)
+  claim if words * word_bytes > @budget.block_bytes {
+    fails :larger_than_block
+  } else if left.blocks < @budget.reserve_blocks {
+    fails :full
+  } else {
+    succeeds
+  }
+
+  claim if fails { identical(self, old self) }
   claim never allocates
 
   size = 1 + ref_count + payload_words
@@ -206,6 +227,7 @@ pub fn Heap.ref_count(self, holder: Ref) -> Int {
 
 // Reads one of an object's references.
 pub fn Heap.ref(self, holder: Ref, index: Size) -> Ref? {
+  claim if @is_sound() and @gave_out(holder) { @has_slot(holder, index) }
   claim @stands_for(result, @image().word(holder.address + 1 + index))
   claim if @is_sound() and @gave_out(holder) { @gave_out(result) }
   claim never allocates
@@ -216,6 +238,7 @@ pub fn Heap.ref(self, holder: Ref, index: Size) -> Ref? {
 pub fn Heap.set_ref(edit self, holder: Ref, index: Size, target: Ref?) {
   spec words = (old @space.words).with_item_at(holder.address + 1 + index, word_for(target))
   claim @image() == Image { ..(old self).image(), words }
+  claim if (old self).is_sound() and (old self).gave_out(holder) { @has_slot(holder, index) }
   claim if (old self).is_sound() and (old self).gave_out(holder) and (old self).gave_out(target) {
     @is_sound()
   }
