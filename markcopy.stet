@@ -266,6 +266,7 @@ pub proof fn payload_is_rest_of_object(heap: Heap, holder: Ref) {
 
 // Which block an object is in, from 0 up to `budget.block_count`.
 pub fn Heap.block_of(self, ref: Ref) -> Int {
+  claim result == @space.layout.block_of(ref.address)
   claim never allocates
 
   @space.block_of(@address_of(ref))
@@ -274,6 +275,11 @@ pub fn Heap.block_of(self, ref: Ref) -> Int {
 // How much of a block is taken up by objects, live or dead. It's 0 just if the block is free.
 pub fn Heap.used_bytes_in(self, block: Size) -> Int {
   require block < @budget.block_count
+  claim if @space.is_valid() {
+    result == @space.layout.block(block).used_words * word_bytes
+      and (result == 0) == @space.is_free(block)
+  }
+
   claim never allocates
 
   (@space.end_of(block) - @space.start_of(block)) * word_bytes

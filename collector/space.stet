@@ -43,7 +43,7 @@ pub type Space {
   claim @top <= @end
   claim @layout.shift == @block_shift and @block_words == words_per_block(@block_shift)
 
-// The tables of blocks agree with the layout, so a free block has no objects.
+// The tables of blocks agree with the layout, so the free blocks are just those with no objects.
 pub spec fn Space.is_valid(self) -> Bool {
   count = @layout.blocks.size
   @layout.is_valid()
@@ -56,6 +56,7 @@ pub spec fn Space.is_valid(self) -> Bool {
     and (every i in 0..@free_count {
       every j in 0..i { @free[i] != @free[j] }
     })
+    and has_every_empty_block(@free, @free_count, @layout)
     and (every i in 0..@filled_count { @layout.block(@filled[i]).index == i })
     and (every block in 0..count {
       (index, used) = (@layout.block(block).index, @layout.block(block).used_words)
@@ -70,6 +71,13 @@ pub spec fn Space.is_valid(self) -> Bool {
     }
 }
 
+spec fn has_every_empty_block(free: [u32], free_count: Int, layout: Layout) -> Bool {
+  opaque
+  every block in 0..layout.blocks.size {
+    layout.block(block).used_words > 0 or any i, each in free { i < free_count and each == block }
+  }
+}
+
 pub fn Space.new(budget: Budget) -> Space {
   claim result.is_valid() and result.free_count == budget.block_count
   claim result.words.size * word_bytes == budget.block_count * budget.block_bytes
@@ -78,12 +86,19 @@ pub fn Space.new(budget: Budget) -> Space {
   count = budget.block_count
   block_words = budget.block_bytes / word_bytes
   block_shift: Shift = block_words.trailing_zeros()
+  free = List.filled_by(count, i => u32(count - 1 - i))
+  prove every block in 0..count {
+    any i, each in free { i < count and each == block }
+  } by {
+    prove free[count - 1 - block] == block
+  }
+
   Space {
     words: List.filled(count * block_words, u32(0)),
     block_words,
     block_shift,
     filled: List.filled(count, u32(0)),
-    free: List.filled_by(count, i => u32(count - 1 - i)),
+    free,
     free_count: count,
     used_words: List.filled(count, u32(0)),
     layout: proof_only(Layout.empty(block_shift, count)),
