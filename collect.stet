@@ -55,6 +55,13 @@ pub fn Heap.collect_watching(edit self, after_pass: fn(Heap, Pass)) -> Report {
     }
   }
 
+  // The calls that read a heap work then too, though it isn't sound until the last pass.
+  claim before Heap.show(between) {
+    if sound { between.is_readable() }
+  }
+
+  claim before Heap.show(between, pass) { pass.peak_bytes <= between.budget.limit_bytes }
+
   free_before = @space.free_count
   var report = @mark(), start = 0
   while report.live_bytes > 0 and start < @census.tallies().size {

@@ -107,6 +107,23 @@ spec fn Heap.stands_for(self, target: Ref?, word: u32) -> Bool {
   }
 }
 
+// There's an object here, and its header hasn't been overwritten by the address of a copy.
+spec fn Heap.has_object_at(self, address: Int) -> Bool {
+  @space.layout.is_object(address)
+    and @space.layout.owner(address).has_header(@image().word(address))
+}
+
+spec fn Heap.is_readable(self) -> Bool {
+  @space.is_valid() and every address: u32 {
+    if @image().reaches(address) { @has_object_at(address) }
+  }
+}
+
+// A sound heap can read any of its Refs. Between passes, it can read the reachable ones.
+spec fn Heap.can_read(self, ref: Ref) -> Bool {
+  (@is_sound() and @gave_out(ref)) or (@is_readable() and @image().reaches(ref.address))
+}
+
 // The Ref hasn't expired, and its object has a reference with this index.
 spec fn Heap.has_slot(self, holder: Ref, index: Int) -> Bool {
   holder.epoch == @epoch and index < @space.layout.owner(holder.address).ref_count
@@ -216,10 +233,7 @@ pub fn Heap.set_root(edit self, index: Size, target: Ref?) {
 }
 
 pub fn Heap.ref_count(self, holder: Ref) -> Int {
-  claim if @is_sound() and @gave_out(holder) {
-    result == @space.layout.owner(holder.address).ref_count
-  }
-
+  claim if @can_read(holder) { result == @space.layout.owner(holder.address).ref_count }
   claim never allocates
 
   object.ref_count(@space.words[@address_of(holder)])
@@ -227,7 +241,7 @@ pub fn Heap.ref_count(self, holder: Ref) -> Int {
 
 // Reads one of an object's references.
 pub fn Heap.ref(self, holder: Ref, index: Size) -> Ref? {
-  claim if @is_sound() and @gave_out(holder) { @has_slot(holder, index) }
+  claim if @can_read(holder) { @has_slot(holder, index) }
   claim @stands_for(result, @image().word(holder.address + 1 + index))
   claim if @is_sound() and @gave_out(holder) { @gave_out(result) }
   claim never allocates
@@ -259,7 +273,7 @@ pub fn Heap.payload(self, holder: Ref) -> edit [u32] {
 pub proof fn payload_is_rest_of_object(heap: Heap, holder: Ref) {
   spec owner = heap.space.layout.owner(holder.address)
 
-  require heap.is_sound(), heap.gave_out(holder), holder.epoch == heap.epoch
+  require heap.can_read(holder), holder.epoch == heap.epoch
 
   claim heap.payload(holder) == heap.space.words[holder.address + 1 + owner.ref_count..owner.end()]
 }

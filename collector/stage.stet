@@ -166,6 +166,9 @@ pub proof fn marked_heap_is_steady(space: Space, census: Census, notes: Notes) {
 pub proof fn repaired_heap_has_graph(stage: Stage) {
   require stage.is_intact(), stage.is_repaired()
   claim stage.image().has_graph_of(stage.original)
+  claim every address: u32 {
+    if stage.image().reaches(address) { stage.is_live(address) }
+  }
 
   live = range_list(0, stage.layout.size()).map(at => stage.is_live(at))
   prove stage.image().is_closed(live)

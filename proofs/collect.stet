@@ -69,6 +69,7 @@ proof fn later_counts_are_kept(outset: Outset, copied: Stage, repaired: Stage) {
 proof fn can_be_read(heap: Heap, next_rank: Int) {
   require heap.is_between_passes(next_rank)
   claim heap.image().has_graph_of(heap.space.original) and heap.reaches_no_released_block()
+  claim heap.is_readable()
 
   repaired_heap_has_graph(Stage.of(heap.space, heap.census, heap.roots, next_rank))
 }
