@@ -73,15 +73,19 @@ root, and read it again. A `Ref` from another heap panics too, as does an index 
 
 ## Speed
 `stet build bench/main.stet -o tmp/bench && tmp/bench 256` collects full heaps of 256 MiB, each with
-8 million objects. The times are rough, and are from one core of a server.
+4 to 8 million objects. The times are rough, and are from one core of a server.
 
 | Shape | Live | References go to | Passes | Rescans | Time |
 |-|-:|-|-:|-:|-:|
 | sparse | 10% | nearby objects | 2 | 0 | 0.2 s |
 | half_live | 50% | nearby objects | 5 | 0 | 0.4 s |
-| all_live | 100% | nearby objects | 49 | 0 | 0.5 s |
-| tangled | 50% | any older object | 5 | 2 | 0.6 s |
-| worst | 100% | any older object | 49 | 6 | 1.4 s |
+| all_live | 100% | nearby objects | 48 | 0 | 0.5 s |
+| tangled | 50% | any older object | 5 | 2 | 0.7 s |
+| all_tangled | 100% | any older object | 48 | 5 | 1.3 s |
+| dense | 100% | any 8 older objects | 48 | 19 | 6.5 s |
+
+Each rescan reads every live object, so a heap that's nearly all references can take longer still. A
+larger `notes_bytes` means fewer rescans.
 
 ## What's proved
 These hold for every heap, whatever is in it:

@@ -4,31 +4,33 @@
 import markcopy { Heap, Ref }
 import random { Rng }
 
-// Each live node is in a list, and has one more reference, which goes to a node that's `reach`
+// Each live node is in a list, and has `links` more references, which go to nodes that are `reach`
 // nodes older at most.
-table Shape | live_percent: Int | reach: Int {
-  sparse    | 10                | 16
-  half_live | 50                | 16
-  all_live  | 100               | 16
-  tangled   | 50                | 1 << 32
-  worst     | 100               | 1 << 32
+table Shape   | live_percent: Int | links: Size | reach: Int {
+  sparse      | 10                | 1           | 16
+  half_live   | 50                | 1           | 16
+  all_live    | 100               | 1           | 16
+  tangled     | 50                | 1           | 1 << 32
+  all_tangled | 100               | 1           | 1 << 32
+  dense       | 100               | 8           | 1 << 32
 }
 
 // Only so many nodes are remembered as targets, so that this program stays small beside its heap.
 const max_targets = 1 << 20
 
-// Fills the heap with nodes of 16 to 48 bytes, and returns what `checksum` should be.
+// Fills the heap with nodes of mixed sizes, and returns what `checksum` should be.
 fn fill(edit heap: Heap, shape: Shape, edit rng: Rng) -> Int {
   var targets = List<Ref>(), sum = 0, live_count = 0
   loop {
-    node = heap.allocate(2, rng.between(1, 9)) catch :full { return sum }
+    node = heap.allocate(1 + shape.links, rng.between(1, 9)) catch :full { return sum }
     if rng.below(100) >= shape.live_percent { continue }
 
     heap.payload(node)[0] = u32(rng.below(1 << 16))
     heap.set_ref(node, 0, heap.root(0))
     heap.set_root(0, node)
-    if rng.choice(targets) is some(target) {
-      heap.set_ref(node, 1, target)
+    for link in 1..=shape.links {
+      target = rng.choice(targets) else break
+      heap.set_ref(node, link, target)
       sum += link_value(heap, node, target)
     }
 
@@ -48,7 +50,10 @@ fn link_value(heap: Heap, node: Ref, target: Ref) -> Int {
 fn checksum(heap: Heap) -> Int {
   var sum = 0, next = heap.root(0)
   while next is some(node) {
-    if heap.ref(node, 1) is some(target) { sum += link_value(heap, node, target) }
+    for link in 1..heap.ref_count(node) {
+      if heap.ref(node, link) is some(target) { sum += link_value(heap, node, target) }
+    }
+
     next = heap.ref(node, 0)
   }
 
