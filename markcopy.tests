@@ -372,6 +372,17 @@ test "a Ref from another heap is refused, even if both have done the same things
   expect message == bad_ref
 }
 
+// A test with a parameter gets generated results from ports, as a user's own tests would.
+test "a Ref from another heap is refused in a generated test too" (use: Use) {
+  message = refusal(() => {
+    var heap = small_heap(2), other = small_heap(2)
+    own = heap.allocate(1, 8)
+    use.apply(edit heap, own, other.allocate(1, 8))
+  })
+
+  expect message == bad_ref
+}
+
 test "Refs from two heaps aren't equal" {
   var heap = small_heap(2), other = small_heap(2)
   (own, foreign) = (heap.allocate(0, 0), other.allocate(0, 0))
