@@ -5,6 +5,7 @@ pub module
 
 part collect, proofs/collect
 
+import clock
 import ./collector/budget as budgets { word_bytes }
 import ./collector/census {
   Census, Tally, counts_are_kept, marked_words, settled, zero_means_unmarked,
@@ -175,8 +176,8 @@ pub fn Heap.new(limit_bytes: Int, options: Options = Options {}) -> Heap fails B
 }
 
 // It's random, so that the test for an expired Ref also refuses another heap's, but for one chance
-// in 2^62.
-fn first_epoch() -> Int { Random.below(1 << 62) }
+// in 2^62. `Random.below` won't do, since it repeats itself in a generated test.
+fn first_epoch() -> Int { clock.random_id(1 << 62) }
 
 // Makes an object whose references are none and whose payload is zeros. It takes 4 bytes for each
 // of those, and 4 for a header. This never collects, so if the heap is full, collect and try again.
