@@ -35,6 +35,7 @@ pub fn Heap.collect(edit self) -> Report {
   claim if (old self).is_sound() { @has_collected(old self) }
   claim result.peak_bytes <= @budget.limit_bytes
   claim never allocates
+  claim terminates
 
   @collect_watching((_, _) => {})
 }

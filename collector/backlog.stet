@@ -9,7 +9,7 @@ pub type Backlog {
   // objects before it's searched.
   ring: List<u32>,
   start: Size = 0,
-  count: Size = 0,
+  pub readonly count: Size = 0,
   blocks: ProofOnly<List<u32>> = proof_only([]),
 }
   claim @ring.size == @spans.size and @count == @blocks.size

@@ -108,6 +108,7 @@ pub fn Marker.mark(
 
   @drain(edit space, edit census, edit notes)
   while not @backlog.is_empty() {
+    decreases (words_without_mark(space.words), @backlog.count)
     invariant if sound {
       @is_between_objects(space, census, notes) and @is_drained() and @unsearched.is_empty()
     }
@@ -121,8 +122,11 @@ pub fn Marker.mark(
 fn Marker.drain(edit self, edit space: Space, edit census: Census, edit notes: Notes) {
   spec sound = (old self).is_between_objects(old space, old census, old notes)
   claim if sound { @is_between_objects(space, census, notes) and @is_drained() }
+  claim @has_paid_for_work(space, old self, old space.words)
 
   loop {
+    decreases (words_without_mark(space.words), @depth, @queue.items.size)
+    invariant @has_paid_for_work(space, old self, old space.words)
     invariant if sound { @is_between_objects(space, census, notes) }
 
     if @depth > 0 {
@@ -149,9 +153,11 @@ inline fn Marker.follow(
     and (old space).layout.is_object(address)
     and old @progress == (old @progress).following((old space).layout.owner(address))
   claim if sound { @is_between_objects(space, census, notes) }
+  claim @has_paid_for_work(space, old self, old space.words)
 
   holder_rank = census.ranks[space.block_of(address)]
   for slot in address + 1..address + 1 + object.ref_count(space.words[address]) {
+    invariant @has_paid_for_work(space, old self, old space.words)
     invariant if sound {
       @is_noting(space, census, notes)
         and @progress.unfollowed == Range { ..old @progress.unfollowed, start: slot }
@@ -182,6 +188,8 @@ inline fn Marker.reach(edit self, address: u32, edit space: Space, edit census: 
     @is_marking(space, census) and is_among(@queue.items, address)
   }
 
+  claim @has_paid_for_work(space, old self, old space.words)
+
   space.words.prefetch(address)
   if @queue.is_full() { @mark_next(edit space, edit census) }
   @queue.push(address)
@@ -193,7 +201,8 @@ inline fn Marker.mark_next(edit self, edit space: Space, edit census: Census) {
 
   spec sound = (old self).is_marking(old space, old census)
   claim if sound { @is_marking(space, census) }
-  claim not @queue.is_full()
+  claim not @queue.is_full() and @queue.items.size < (old @queue).items.size
+  claim @has_paid_for_work(space, old self, old space.words)
 
   address = @queue.pop()
   header = space.words[address]
@@ -260,13 +269,18 @@ fn Marker.resume_block(edit self, edit space: Space, edit census: Census, edit n
     @is_between_objects(space, census, notes) and @is_drained() and @unsearched.is_empty()
   }
 
+  claim (words_without_mark(space.words), @backlog.count)
+    < (words_without_mark(old space.words), old @backlog.count)
+
   (block, span) = @backlog.take_oldest()
+  spec taken = self
   start = space.start_of(block)
   end = start + span.end
   var address = start + span.start
   @unsearched = proof_only(Range { start: address, end })
   while address < end {
     invariant @unsearched == Range { start: address, end } and start <= address
+    invariant @has_paid_for_work(space, taken, old space.words)
     invariant if sound {
       @is_between_objects(space, census, notes)
         and @is_drained()

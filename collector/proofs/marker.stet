@@ -179,3 +179,15 @@ proof fn idle_means_marked(marker: Marker, space: Space, census: Census, notes: 
     closed_set_has_all_reached(space.original, marks, at)
   }
 }
+
+// Marking ends because this goes down whenever more work is put off. Payloads count too, so that it
+// holds for any heap.
+spec fn words_without_mark(words: [u32]) -> Int {
+  words.count(word => not object.has(word, marked))
+}
+
+// Unless it has marked something, it has added nothing to the stack or the backlog.
+spec fn Marker.has_paid_for_work(self, space: Space, before: Marker, words_before: [u32]) -> Bool {
+  (now, was) = (words_without_mark(space.words), words_without_mark(words_before))
+  now < was or (now == was and @depth <= before.depth and @backlog.count == before.backlog.count)
+}
