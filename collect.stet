@@ -161,6 +161,9 @@ fn Heap.evacuate(edit self, window: Window) -> Pass {
   claim if sound { @is_between_passes(window.end) }
   claim result.peak_bytes <= @budget.limit_bytes
 
+  // It gives back at least as many blocks as it takes.
+  claim @space.free_count >= old @space.free_count
+
   // Every Ref from before this pass expires.
   claim @epoch > old @epoch
 
