@@ -273,14 +273,12 @@ fn Marker.resume_block(edit self, edit space: Space, edit census: Census, edit n
     < (words_without_mark(old space.words), old @backlog.count)
 
   (block, span) = @backlog.take_oldest()
-  spec taken = self
   start = space.start_of(block)
   end = start + span.end
   var address = start + span.start
   @unsearched = proof_only(Range { start: address, end })
   while address < end {
     invariant @unsearched == Range { start: address, end } and start <= address
-    invariant @has_paid_for_work(space, taken, old space.words)
     invariant if sound {
       @is_between_objects(space, census, notes)
         and @is_drained()
