@@ -3,7 +3,10 @@
 ## Open questions
 - **Should an object be able to outgrow a block?** SPEC.md doesn't say. Here it can't, since one
   that spans blocks needs a run of free ones, which a small reserve can't promise. A runtime has to
-  split a longer array into pieces.
+  split a longer array into pieces, and objects of just over half a block leave half of the heap empty.
+- **How long may a collection take?** SPEC.md doesn't say. With the defaults, the work grows in step
+  with the heap. A small fixed reserve, notes or mark stack is allowed, and can make it grow much
+  faster. The other way is to refuse those.
 - **Is the peak what's in use, or what was taken from the host?** Here it's the most that's in use
   at one instant. The heap takes all of its memory when it's made, and gives that figure separately.
 - **May the package ask for `Random`?** Two heaps that were made alike can't be told apart without
@@ -20,7 +23,7 @@
 
 ## Other rules
 - The limit counts the bytes that the heap asks its host for. The host's allocator may round each of
-  the heap's 11 arrays up by as much as a page, and that isn't counted.
+  the heap's 12 arrays up by as much as a page, and that isn't counted.
 - A block with no survivors is released straight after marking, so a heap that's all garbage takes 0
   passes.
 - Every collection copies every survivor, and packs them in the order that they were allocated in.

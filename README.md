@@ -51,6 +51,10 @@ fn main() {
 
 **A collection moves objects, so a `Ref` from before it panics if it's used.** Keep what you need in a
 root, and read it again. A `Ref` from another heap panics too, as does an index that's out of range.
+Only `==` doesn't panic: an expired `Ref` is just unequal to every current one.
+
+**An object can't span two blocks,** so choose a `block_bytes` that's many times your usual object. Those
+that are just over half a block, such as 16 KiB of payload in the default one, leave half of it empty.
 
 | Call | What it does |
 |-|-|
@@ -65,7 +69,7 @@ root, and read it again. A `Ref` from another heap panics too, as does an index 
 
 | Option | Default | |
 |-|-|-|
-| `block_bytes` | 32 KiB | A power of two from 16 bytes to 128 KiB. No object can be larger. |
+| `block_bytes` | 32 KiB | A power of two from 16 bytes to 128 KiB. No object can be larger. Each block also takes 40 bytes of tables. |
 | `reserve_bytes` | 2% of the limit | At least one block is kept. Less means more passes. |
 | `notes_bytes` | 2% of the limit | Less means more rescans. With 0, every pass may need one. |
 | `root_count` | 256 | Each pass reads all of the roots. |
@@ -92,11 +96,15 @@ These hold for every heap, whatever is in it:
 - **A collection never runs out of room.** A window's survivors fit, whatever their sizes, and copying
   never asks for a block that isn't free. No window is empty. Each pass gives back at least as many
   blocks as it took, so the whole reserve is free after each pass and each call.
+- **`collect` never loops forever.**
 - **The budget is within the limit,** and so is every peak that's reported. The blocks and the notes are
-  just as large as the budget says.
+  just as large as the budget says. It follows your options, and the default reserve, notes and mark
+  stack grow with the heap.
+- **`allocate` fails just when the object doesn't fit,** and then changes nothing.
 - **A heap never grows.** `allocate`, `collect`, and reading or writing a reference or a root take no
   memory from the host.
 - **The report's `passes` is the number that were made,** and every pass expires the `Ref`s from before it.
+  Only a collection expires them.
 
 These hold for a *sound* heap, in which every reference is none or is to an object. A new heap is proved
 to be sound, and every call to keep it so, as long as it's given that heap's own `Ref`s.
@@ -104,14 +112,14 @@ to be sound, and every call to keep it so, as long as it's given that heap's own
 - **Nothing that you can reach is lost or changed.** After each pass and at the end, the roots reach the
   same graph, with the same payloads, and no object has been doubled. That's so whether the references
   were repaired from notes or by a rescan, and however often the mark stack overflowed.
-- **All garbage is freed.** Each object that's left is a different one of those that were reachable.
+- **All garbage is freed.** Each object that's left is a different one of those that were reachable,
+  and every block that has no objects is free to be used again.
 - **Marking's counts are right, and a pass copies just what was counted.**
 - **`allocate`, `set_root` and `set_ref` change just what they say,** and writing a payload keeps the
-  heap sound.
+  heap sound. `set_ref` can't write outside an object's references.
 
 The proofs stop here:
-- They're about calls that return. That a collection always finishes, and never panics at an index or
-  a sum, is only tested.
+- They're about calls that return. That a collection never panics at an index or a sum is only tested.
 - The claims of `collect_watching` are proved for the callbacks in this project.
 - They don't cover another heap's `Ref` that gets past the check below.
 
@@ -126,10 +134,13 @@ stacks down to the smallest. With markcopy.tests, it checks that:
 - a pass rescans just when its window's notes were dropped
 - after each pass, notes that overflow leave the same words in the same places as ample ones
 - survivors are packed together, in the order that they were allocated in
-- `allocate` fails only when the object doesn't fit
+- `after_pass` is called once for each pass, with the heap and the report that the claims are about
 - `Heap.new` asks its host for no more than the budget, tables included
+
+test/long_array.stet checks that overflowing the default mark stack doesn't stall a heap of 64 MiB.
 
 ## What's checked at run time
 - A `Ref` that has expired, or is from another heap, panics before anything is changed. Each use of
-  another heap's has one chance in 2^62 of getting through.
+  another heap's has one chance in 2^62 of getting through, unless you provide a `Random` that gives two
+  heaps the same bytes. One that gets through can damage the heap.
 - Indexes and arithmetic are checked, and copying checks each survivor against its block's count.
