@@ -55,10 +55,12 @@ pub unique type Heap {
   claim @space.block_words * word_bytes == @budget.block_bytes
   claim @notes.pool_bytes() == @budget.notes_bytes
   // The budget is fixed, and only a collection expires a Ref.
-  claim every pub method except [payload] { @budget == old @budget }
-  claim every pub method except [payload, collect, collect_watching] { @epoch == old @epoch }
+  claim every pub method except [payload, stretch] { @budget == old @budget }
+  claim every pub method except [payload, stretch, collect, collect_watching] {
+    @epoch == old @epoch
+  }
   // A Ref that this heap gave out goes on being an object's address until it expires.
-  claim every pub method except [payload] {
+  claim every pub method except [payload, stretch] {
     if (old self).is_sound() {
       every ref: Ref {
         if (old self).gave_out(ref) { @gave_out(ref) }
@@ -279,6 +281,35 @@ pub proof fn payload_is_rest_of_object(heap: Heap, holder: Ref) {
   claim heap.payload(holder) == heap.space.words[holder.address + 1 + owner.ref_count..owner.end()]
 }
 
+// How many words of payload an object has.
+pub fn Heap.payload_words(self, holder: Ref) -> Int {
+  claim never allocates
+
+  object.payload_words(@space.words[@address_of(holder)])
+}
+
+// Reads one word of an object's payload, in constant time.
+pub fn Heap.word(self, holder: Ref, index: Size) -> u32 {
+  claim never allocates
+
+  @space.words[@word_of(holder, index)]
+}
+
+pub fn Heap.set_word(edit self, holder: Ref, index: Size, value: u32) {
+  claim never allocates
+
+  at = @word_of(holder, index)
+  @space.words[at] = value
+}
+
+// The payload from `index` to the end of that word's block or of the payload, whichever comes
+// first. It's never empty, and can be changed in place.
+pub fn Heap.stretch(self, holder: Ref, index: Size) -> edit [u32] {
+  start = @word_of(holder, index)
+  block_end = @space.start_of(@space.block_of(start) + 1)
+  @space.words[start..min(block_end, start + @payload_words(holder) - index)]
+}
+
 // Which block an object is in, from 0 up to `budget.block_count`.
 pub fn Heap.block_of(self, ref: Ref) -> Int {
   claim result == @space.layout.block_of(ref.address)
@@ -314,6 +345,11 @@ fn Heap.address_of(self, ref: Ref) -> Int {
 fn Heap.slot_of(self, holder: Ref, index: Size) -> Int {
   if index >= @ref_count(holder) { panic("the object has no reference with that index") }
   @address_of(holder) + 1 + index
+}
+
+fn Heap.word_of(self, holder: Ref, index: Size) -> Int {
+  if index >= @payload_words(holder) { panic("the object has no payload word with that index") }
+  @address_of(holder) + 1 + @ref_count(holder) + index
 }
 
 fn Heap.encode(self, target: Ref?) -> u32 {

@@ -35,6 +35,18 @@ test "a new object is blank, and keeps what's written to it" {
   expect heap.payload(pair) == [0, 0, 0xffff_ffff] and heap.payload(leaf).is_empty()
 }
 
+test "a payload can be read and written by the word, and by the stretch" {
+  var heap = small_heap(2)
+  (first, second) = (heap.allocate(2, 3), heap.allocate(1, 8))
+  expect heap.payload_words(first) == 3 and heap.payload_words(second) == 8
+
+  heap.set_word(first, 0, 7)
+  heap.stretch(first, 1).copy_from([8, 9])
+  expect heap.payload(first) == [7, 8, 9] and heap.word(first, 2) == 9
+  expect heap.stretch(first, 0) == [7, 8, 9] and heap.stretch(second, 7) == [0]
+  expect heap.ref(first, 1) is none and heap.ref(second, 0) is none
+}
+
 test "an object never spans two blocks" {
   var heap = small_heap(4)
   blocks = [9, 5, 10, 5].map(payload_words => heap.block_of(heap.allocate(0, payload_words)))
@@ -312,7 +324,18 @@ fn refusal(misuse: fn() fails BadLimit | NoRoom) -> Text? {
 const bad_ref = "a Ref is from another heap, or was kept across a collection"
 
 // Each place where a heap is given a Ref.
-type Use = set_root | ref_count | ref | set_ref_holder | set_ref_target | payload | block_of
+type Use =
+  | set_root
+  | ref_count
+  | ref
+  | set_ref_holder
+  | set_ref_target
+  | payload
+  | payload_words
+  | word
+  | set_word
+  | stretch
+  | block_of
 
 // `good` and `tried` both have a reference.
 fn Use.apply(self, edit heap: Heap, good: Ref, tried: Ref) {
@@ -323,6 +346,10 @@ fn Use.apply(self, edit heap: Heap, good: Ref, tried: Ref) {
     :set_ref_holder => heap.set_ref(tried, 0, good)
     :set_ref_target => heap.set_ref(good, 0, tried)
     :payload => _ = heap.payload(tried).size
+    :payload_words => _ = heap.payload_words(tried)
+    :word => _ = heap.word(tried, 0)
+    :set_word => heap.set_word(tried, 0, 1)
+    :stretch => _ = heap.stretch(tried, 0).size
     :block_of => _ = heap.block_of(tried)
   }
 }
@@ -397,6 +424,30 @@ test "a reference can't be written over the payload" {
   })
 
   expect message == "the object has no reference with that index"
+}
+
+const bad_word = "the object has no payload word with that index"
+
+// The calls that take an index into a payload.
+type Access = word | set_word | stretch
+
+fn Access.apply(self, edit heap: Heap, holder: Ref, index: Size) {
+  match self {
+    :word => _ = heap.word(holder, index)
+    :set_word => heap.set_word(holder, index, 1)
+    :stretch => _ = heap.stretch(holder, index).size
+  }
+}
+
+test "an index past the payload is refused" {
+  (payload_words, beyond, access) = (each(0, 3), each(0, 1, 1 << 32), each(Access.all))
+  message = refusal(() => {
+    var heap = small_heap(2)
+    holder = heap.allocate(1, payload_words)
+    access.apply(edit heap, holder, payload_words + beyond)
+  })
+
+  expect message == bad_word
 }
 
 test "copying stops at an object that marking didn't count" {

@@ -26,10 +26,10 @@ pub fn header(ref_count: Int, payload_words: Int) -> u32 {
 
 pub fn ref_count(header: u32) -> Int { header & count_mask }
 
+pub fn payload_words(header: u32) -> Int { (header >> count_bits) & count_mask }
+
 // The whole object's size, in words.
-pub fn size(header: u32) -> Int {
-  1 + ref_count(header) + ((header >> count_bits) & count_mask)
-}
+pub fn size(header: u32) -> Int { 1 + ref_count(header) + payload_words(header) }
 
 pub fn has(header: u32, flag: u32) -> Bool { (header & flag) != 0 }
 
