@@ -16,7 +16,7 @@ fn small_heap(block_count: Int, notes_bytes: Size = 0) -> Heap {
     mark_stack_size: 8,
   }
 
-  heap = Heap.new(1024 + 64 + notes_bytes + block_count * (64 + 40), options)
+  heap = Heap.new(1024 + 64 + notes_bytes + block_count * (64 + 60), options)
   expect heap.budget.block_count == block_count
   heap
 }

@@ -9,8 +9,9 @@ pub const max_limit_bytes = word_bytes << 32
 // Notes are handed out in chunks of this size.
 pub const chunk_bytes = 64
 
-// What the tables hold for each block: 12 bytes in Space, 16 in Census, 8 in Marker and 4 in Notes.
-const table_bytes_per_block = 40
+// What the tables hold for each block: 12 bytes in Space, 20 in its Directory, 16 in Census, 8 in
+// Marker and 4 in Notes.
+const table_bytes_per_block = 60
 
 // An allowance for the Heap record itself, which holds counters and the headers of its lists, and
 // for the few bytes that a very short list is rounded up by.

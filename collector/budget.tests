@@ -13,7 +13,7 @@ test "the smallest heap has one block for objects and one in reserve" {
     mark_stack_size: 0,
   }
 
-  least = 1024 + 4 + 2 * (16 + 40)
+  least = 1024 + 4 + 2 * (16 + 60)
   budget = Budget.new(least, options)
   expect budget.block_count == 2 and budget.reserve_blocks == 1 and budget.total_bytes() == least
   expect Budget.new(least - 1, options) fails :too_small

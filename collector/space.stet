@@ -2,6 +2,7 @@
 // after another, and never span two.
 
 import ./budget { Budget, word_bytes }
+import ./directory { Directory }
 import ./image { Image }
 import ./layout { Layout, Object, Shift, block_at, start_at, turn_at, word_at, words_per_block }
 import ./object { marked, null }
@@ -32,6 +33,7 @@ pub type Space {
   pub readonly free_count: Size,
   // How many words of each block are used. The open block's entry is written when it's closed.
   used_words: List<u32>,
+  pub readonly directory: Directory,
   // Where the next object goes in the open block, and where that block ends. Both are 0 if no block
   // is open.
   top: Size = 0,
@@ -101,6 +103,7 @@ pub fn Space.new(budget: Budget) -> Space {
     free,
     free_count: count,
     used_words: List.filled(count, u32(0)),
+    directory: Directory.new(count),
     layout: proof_only(Layout.empty(block_shift, count)),
     original: proof_only(Image { layout: Layout.empty(block_shift, 0), words: [], roots: [] }),
   }

@@ -7,7 +7,7 @@ test "one spare block is enough for a heap that two halves couldn't hold" {
   expect stdout.out.utf8_lossy().lines().last_items(4) == [
     "pass 10 ███████████████████████████████████████···················▃·█",
     "10 passes freed 19 blocks.",
-    "The peak was 257,356 of 262,144 bytes.",
+    "The peak was 258,576 of 262,144 bytes.",
     "Two halves would need at least 330,816.",
   ]
 }

@@ -209,7 +209,7 @@ fn random_heap(edit rng: Rng) -> Heap {
     mark_stack_size: [0, 2, 16][rng.below(3)],
   }
 
-  Heap.new(1200 + notes_bytes + rng.between(6, 30) * (block_bytes + 40), options)
+  Heap.new(1200 + notes_bytes + rng.between(6, 30) * (block_bytes + 60), options)
 }
 
 fn collect_both(edit heap: Heap, edit graph: Graph) {
