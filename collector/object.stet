@@ -2,7 +2,8 @@
 // is the address of a header, counted in words from the start of the heap.
 //
 // The low 15 bits of a header count the references, and the next 15 count the words of payload.
-// The top two are flags, which are only set during a collection.
+// The top two are flags, which are only set during a collection. A large object, which is one that
+// doesn't fit in a block, has its counts in the directory instead.
 
 // No object has this address, since some of even the largest limit goes to bookkeeping.
 pub const null: u32 = 0xffff_ffff
@@ -16,6 +17,11 @@ pub const marked: u32 = 1 << 31
 // The object is marked, but its references haven't been followed, as the mark stack was full.
 pub const deferred: u32 = 1 << 30
 
+// Its counts add up to more than any block holds, which is how a large object is recognized.
+pub const large_header: u32 = count_mask | (count_mask << count_bits)
+
+pub fn is_large(header: u32) -> Bool { size(header) > 1 << count_bits }
+
 pub fn header(ref_count: Int, payload_words: Int) -> u32 {
   require 0 <= ref_count <= count_mask, 0 <= payload_words <= count_mask
   claim result & count_mask == ref_count and size(result) == 1 + ref_count + payload_words
@@ -28,7 +34,7 @@ pub fn ref_count(header: u32) -> Int { header & count_mask }
 
 pub fn payload_words(header: u32) -> Int { (header >> count_bits) & count_mask }
 
-// The whole object's size, in words.
+// A small object's whole size, in words.
 pub fn size(header: u32) -> Int { 1 + ref_count(header) + payload_words(header) }
 
 pub fn has(header: u32, flag: u32) -> Bool { (header & flag) != 0 }
@@ -58,4 +64,9 @@ test "a header keeps both counts, whatever its flags" {
   for word in [plain, plain | marked | deferred] {
     expect ref_count(word) == refs and size(word) == 1 + refs + payload
   }
+}
+
+test "no object that fits in a block is taken for a large one, whatever its flags" {
+  (refs, flags) = (each(0, 1, 16384, 32767), each(0, marked, marked | deferred))
+  expect not is_large(header(refs, 32767 - refs) | flags) and is_large(large_header | flags)
 }

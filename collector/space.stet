@@ -1,8 +1,10 @@
 // The simulated memory, which is cut into blocks of one size. Objects are packed into one block
-// after another, and never span two.
+// after another, and never span two, unless they're larger than a block.
+
+part large
 
 import ./budget { Budget, word_bytes }
-import ./directory { Directory }
+import ./directory { Directory, Entry, Piece }
 import ./image { Image }
 import ./layout { Layout, Object, Shift, block_at, start_at, turn_at, word_at, words_per_block }
 import ./object { marked, null }
