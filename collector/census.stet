@@ -6,8 +6,8 @@ part proofs/census
 import ./layout { Layout, word_at }
 import ./object { marked, null }
 
-// The rank of a block that this collection won't evacuate, or not again: a free one, or one that
-// holds copies. It's above every other rank.
+// The rank of a block that this collection won't evacuate, or not again: a free one, a large
+// object's, or one that holds copies. It's above every other rank.
 pub const settled: u32 = 0xffff_ffff
 
 pub data Tally { block: u32, live_words: u32 = 0, largest_words: u32 = 0 }

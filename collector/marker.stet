@@ -7,7 +7,7 @@ part proofs/marker
 
 import ./backlog { Backlog, Span }
 import ./budget { Budget }
-import ./census { Census, needs_note, tallies_follow_header }
+import ./census { Census, needs_note, settled, tallies_follow_header }
 import ./image { Image, closed_set_has_all_reached, roots_are_reached, target_is_reached }
 import ./layout { Layout, Object, next_is_object, word_at }
 import ./notes { Notes }
@@ -82,8 +82,8 @@ pub fn Marker.new(budget: Budget) -> Marker {
   }
 }
 
-// Marks each live object and counts it in the census. An object's references are followed once, and
-// noted if their targets will move before it does.
+// Marks each live object, and counts each small one in the census. An object's references are
+// followed once, and noted if their targets will move before it does.
 pub fn Marker.mark(
   edit self,
   roots: [u32],
@@ -155,30 +155,63 @@ inline fn Marker.follow(
   claim if sound { @is_between_objects(space, census, notes) }
   claim @has_paid_for_work(space, old self, old space.words)
 
+  header = space.words[address]
+  if object.is_large(header) {
+    @follow_large(address, edit space, edit census, edit notes)
+    return
+  }
+
   holder_rank = census.ranks[space.block_of(address)]
-  for slot in address + 1..address + 1 + object.ref_count(space.words[address]) {
+  for slot in address + 1..address + 1 + object.ref_count(header) {
     invariant @has_paid_for_work(space, old self, old space.words)
     invariant if sound {
       @is_noting(space, census, notes)
         and @progress.unfollowed == Range { ..old @progress.unfollowed, start: slot }
     }
 
-    target = space.words[slot]
-    prove if sound {
-      space.layout.is_slot(slot)
-        and @progress.followed.get(slot) == false
-        and target == space.original.word(slot)
-    }
-
-    if target != null {
-      proof if sound { target_is_reached(space.original, slot) }
-      rank = census.ranks[space.block_of(target)]
-      if rank < holder_rank { notes.add(rank, u32(slot)) }
-      @reach(target, edit space, edit census)
-    }
-
-    @progress = proof_only(@progress.past(slot))
+    @follow_slot(slot, holder_rank, edit space, edit census, edit notes)
   }
+}
+
+// A large object never moves, so each of its references to a small one needs a note.
+fn Marker.follow_large(
+  edit self,
+  address: Int,
+  edit space: Space,
+  edit census: Census,
+  edit notes: Notes,
+) {
+  for offset in 1..1 + space.ref_count(address) {
+    slot = space.address_in(address, offset)
+    @follow_slot(slot, settled, edit space, edit census, edit notes)
+  }
+}
+
+inline fn Marker.follow_slot(
+  edit self,
+  slot: Int,
+  holder_rank: u32,
+  edit space: Space,
+  edit census: Census,
+  edit notes: Notes,
+) {
+  spec sound = (old self).is_noting(old space, old census, old notes)
+
+  target = space.words[slot]
+  prove if sound {
+    space.layout.is_slot(slot)
+      and @progress.followed.get(slot) == false
+      and target == space.original.word(slot)
+  }
+
+  if target != null {
+    proof if sound { target_is_reached(space.original, slot) }
+    rank = census.ranks[space.block_of(target)]
+    if rank < holder_rank { notes.add(rank, u32(slot)) }
+    @reach(target, edit space, edit census)
+  }
+
+  @progress = proof_only(@progress.past(slot))
 }
 
 inline fn Marker.reach(edit self, address: u32, edit space: Space, edit census: Census) {
@@ -210,7 +243,10 @@ inline fn Marker.mark_next(edit self, edit space: Space, edit census: Census) {
 
   proof object.flags_are_apart(header, marked)
   space.words[address] = header | marked
-  census.add_survivor(space.block_of(address), object.size(header))
+  if not object.is_large(header) {
+    census.add_survivor(space.block_of(address), object.size(header))
+  }
+
   proof if sound {
     tallies_follow_header(
       old census,
@@ -312,6 +348,7 @@ fn Marker.resume_block(edit self, edit space: Space, edit census: Census, edit n
       @drain(edit space, edit census, edit notes)
     }
 
+    // The size in a large object's header takes this past the end of its block.
     proof if sound { next_is_object(space.layout, address) }
     address += object.size(header)
     @unsearched = proof_only(Range { start: address, end })

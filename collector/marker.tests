@@ -68,3 +68,27 @@ test "marking finds, counts and notes just what's reachable, however small its s
     expect noted.sorted() == slots
   }
 }
+
+test "a large object is followed through all of its blocks, but isn't counted" {
+  budget = Budget.new(4 << 10, Options { block_bytes: 64, mark_stack_size: each(0, 8) })
+  var space = Space.new(budget)
+  (live, dead) = (space.place_blank(0, 1), space.place_blank(0, 1))
+  (first, second) = (space.place_large(20, 1), space.place_large(40, 0))
+  (to_second, payload) = (space.address_in(first, 20), space.address_in(first, 21))
+  to_live = space.address_in(second, 40)
+  space.words[to_second] = second
+  space.words[payload] = dead
+  space.words[to_live] = live
+
+  var census = Census.new(budget.block_count), marker = Marker.new(budget)
+  census.begin(space.filled_blocks())
+  var notes = Notes.new(64, budget.block_count)
+  notes.restart(1)
+  marker.mark([first], edit space, edit census, edit notes)
+
+  expect space.words[first] == object.large_header | marked
+  expect space.words[second] == object.large_header | marked
+  expect object.has(space.words[live], marked) and not object.has(space.words[dead], marked)
+  expect census.tallies() == [Tally { block: 0, live_words: 2, largest_words: 2 }]
+  expect notes.newest(0) is some(slots) and slots == [u32(to_live)]
+}
