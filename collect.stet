@@ -1,7 +1,7 @@
 // A collection: one marking, and then a pass for each window of blocks.
 //
 // Blocks are evacuated oldest first, and each one's survivors in order, so objects stay in the
-// order that they were allocated in.
+// order that they were allocated in. Large objects stay where they are.
 
 part of markcopy
 
@@ -29,8 +29,8 @@ pub data Report {
   peak_bytes: Int = 0,
 }
 
-// Frees every object that the roots don't reach, and packs the rest together. Every Ref from before
-// the call expires.
+// Frees every object that the roots don't reach, and packs the small ones that are left together.
+// Every Ref from before the call expires.
 pub fn Heap.collect(edit self) -> Report {
   claim if (old self).is_sound() { @has_collected(old self) }
   claim result.peak_bytes <= @budget.limit_bytes
@@ -65,7 +65,8 @@ pub fn Heap.collect_watching(edit self, after_pass: fn(Heap, Pass)) -> Report {
 
   free_before = @space.free_count
   var report = @mark(), start = 0
-  while report.live_bytes > 0 and start < @census.tallies().size {
+  has_copying = live_bytes(@census.tallies()) > 0
+  while has_copying and start < @census.tallies().size {
     // Marking sets this up, each pass restores it, and the claims about the graph follow from it.
     invariant if sound {
       @is_between_passes(start) and @space.original == (old self).image()
@@ -97,7 +98,7 @@ fn Heap.mark(edit self) -> Report {
   }
 
   claim result.passes == 0 and result.peak_bytes <= @budget.limit_bytes
-  claim @epoch > old @epoch and (result.live_bytes > 0 or @has_no_survivors())
+  claim @epoch > old @epoch
 
   @census.begin(@space.filled_blocks())
   @space.begin_evacuation(proof_only(@roots))
@@ -110,6 +111,7 @@ fn Heap.mark(edit self) -> Report {
   @marker.mark(@roots, edit @space, edit @census, edit @notes)
 
   peak_bytes = take_peak_bytes(@budget, @space, edit @notes)
+  large_bytes = @space.sweep_large() * word_bytes
   spec marked = Stage.of(@space, @census, @roots, 0)
   spec counted = @census
   proof if sound {
@@ -124,7 +126,7 @@ fn Heap.mark(edit self) -> Report {
 
   @epoch += 1
 
-  Report { live_bytes: live_bytes(@census.tallies()), peak_bytes }
+  Report { live_bytes: live_bytes(@census.tallies()) + large_bytes, peak_bytes }
 }
 
 fn live_bytes(tallies: [Tally]) -> Int { tallies.sum(tally => Int(tally.live_words)) * word_bytes }

@@ -138,13 +138,13 @@ spec fn Heap.reaches_no_released_block(self) -> Bool {
   }
 }
 
-pub type NoRoom = full | larger_than_block
+pub type NoRoom = full | larger_than_heap
 
 NoRoom is Shown {
   fn text(self) -> Text {
     match self {
       :full => "the heap is full"
-      :larger_than_block => "the object is larger than the heap's block_bytes"
+      :larger_than_heap => "the object is too large for the heap, even when that's empty"
     }
   }
 }
@@ -183,6 +183,7 @@ fn first_epoch() -> Int { clock.random_id(1 << 62) }
 
 // Makes an object whose references are none and whose payload is zeros. It takes 4 bytes for each
 // of those, and 4 for a header. This never collects, so if the heap is full, collect and try again.
+// An object that's larger than a block takes whole blocks, wherever there are free ones.
 pub fn Heap.allocate(edit self, ref_count: Size, payload_words: Size) -> Ref fails NoRoom {
   claim if (old self).is_sound() { @is_sound() and (fails or @gave_out(result)) }
   claim if (old self).is_sound() and succeeds {
@@ -193,9 +194,16 @@ pub fn Heap.allocate(edit self, ref_count: Size, payload_words: Size) -> Ref fai
   // It fails just if the object doesn't fit, and then changes nothing.
   spec words = 1 + ref_count + payload_words
   spec left = after_object((old @space).left(), words, (old @space).block_words)
-  claim if words * word_bytes > @budget.block_bytes {
-    fails :larger_than_block
-  } else if left.blocks < @budget.reserve_blocks {
+  spec is_large = words > (old @space).block_words
+  spec needed = if is_large {
+    (old @space).layout.blocks_for(words)
+  } else {
+    old @space.free_count - left.blocks
+  }
+
+  claim if needed > @budget.block_count - @budget.reserve_blocks {
+    fails :larger_than_heap
+  } else if needed > old @space.free_count - @budget.reserve_blocks {
     fails :full
   } else {
     succeeds
@@ -205,10 +213,16 @@ pub fn Heap.allocate(edit self, ref_count: Size, payload_words: Size) -> Ref fai
   claim never allocates
 
   size = 1 + ref_count + payload_words
-  if size > @space.block_words { fail :larger_than_block }
-  if size > @space.room() and @space.free_count <= @budget.reserve_blocks { fail :full }
+  address = if size > @space.block_words {
+    blocks = @space.blocks_for(size)
+    if blocks > @budget.block_count - @budget.reserve_blocks { fail :larger_than_heap }
+    if blocks > @space.free_count - @budget.reserve_blocks { fail :full }
+    @space.place_large(u32(ref_count), u32(payload_words))
+  } else {
+    if size > @space.room() and @space.free_count <= @budget.reserve_blocks { fail :full }
+    @space.place_blank(ref_count, payload_words)
+  }
 
-  address = @space.place_blank(ref_count, payload_words)
   proof if (old self).is_sound() {
     blank_object_is_sound((old self).image(), @image(), Object { address, ref_count, size })
   }
@@ -239,7 +253,7 @@ pub fn Heap.ref_count(self, holder: Ref) -> Int {
   claim if @can_read(holder) { result == @space.layout.owner(holder.address).ref_count }
   claim never allocates
 
-  object.ref_count(@space.words[@address_of(holder)])
+  @space.ref_count(@address_of(holder))
 }
 
 // Reads one of an object's references.
@@ -266,10 +280,15 @@ pub fn Heap.set_ref(edit self, holder: Ref, index: Size, target: Ref?) {
   @space.words[slot] = @encode(target)
 }
 
-// The words of an object that the collector doesn't interpret. They can be changed in place.
+// The words of an object that the collector doesn't interpret. They can be changed in place. A
+// large object's aren't in one stretch of memory, so this panics for one.
 pub fn Heap.payload(self, holder: Ref) -> edit [u32] {
   address = @address_of(holder)
   header = @space.words[address]
+  if object.is_large(header) {
+    panic("a large object's payload isn't in one piece, so use `stretch`, `word` or `set_word`")
+  }
+
   @space.words[address + 1 + object.ref_count(header)..address + object.size(header)]
 }
 
@@ -285,7 +304,7 @@ pub proof fn payload_is_rest_of_object(heap: Heap, holder: Ref) {
 pub fn Heap.payload_words(self, holder: Ref) -> Int {
   claim never allocates
 
-  object.payload_words(@space.words[@address_of(holder)])
+  @space.payload_words(@address_of(holder))
 }
 
 // Reads one word of an object's payload, in constant time.
@@ -310,7 +329,7 @@ pub fn Heap.stretch(self, holder: Ref, index: Size) -> edit [u32] {
   @space.words[start..min(block_end, start + @payload_words(holder) - index)]
 }
 
-// Which block an object is in, from 0 up to `budget.block_count`.
+// Which block an object's header is in, from 0 up to `budget.block_count`.
 pub fn Heap.block_of(self, ref: Ref) -> Int {
   claim result == @space.layout.block_of(ref.address)
   claim never allocates
@@ -344,12 +363,12 @@ fn Heap.address_of(self, ref: Ref) -> Int {
 
 fn Heap.slot_of(self, holder: Ref, index: Size) -> Int {
   if index >= @ref_count(holder) { panic("the object has no reference with that index") }
-  @address_of(holder) + 1 + index
+  @space.address_in(@address_of(holder), 1 + index)
 }
 
 fn Heap.word_of(self, holder: Ref, index: Size) -> Int {
   if index >= @payload_words(holder) { panic("the object has no payload word with that index") }
-  @address_of(holder) + 1 + @ref_count(holder) + index
+  @space.address_in(@address_of(holder), 1 + @ref_count(holder) + index)
 }
 
 fn Heap.encode(self, target: Ref?) -> u32 {

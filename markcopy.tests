@@ -47,13 +47,13 @@ test "a payload can be read and written by the word, and by the stretch" {
   expect heap.ref(first, 1) is none and heap.ref(second, 0) is none
 }
 
-test "an object never spans two blocks" {
+test "an object that fits in a block never spans two" {
   var heap = small_heap(4)
   blocks = [9, 5, 10, 5].map(payload_words => heap.block_of(heap.allocate(0, payload_words)))
   expect blocks == [0, 0, 1, 2]
   expect [0, 1, 2, 3].map(block => heap.used_bytes_in(block)) == [64, 44, 24, 0]
-  expect heap.allocate(8, 8) fails :larger_than_block
-  expect heap.allocate(1 << 56, 1 << 56) fails :larger_than_block
+  expect heap.allocate(8, 8) fails :full
+  expect heap.allocate(1 << 56, 1 << 56) fails :larger_than_heap
 }
 
 test "allocation leaves the reserve alone" {
@@ -164,7 +164,7 @@ test "notes that overflow while a copy is scanned also fall back to a rescan" {
 }
 
 // Its references overflow the mark stack, and fill many of a scan's batches.
-test "the largest possible array keeps all of its items" {
+test "the largest array that fits in a block keeps all of its items" {
   var heap =
     Heap.new(2 << 20, Options { block_bytes: 128 << 10, notes_bytes: each(0, 4096, 1 << 19) })
   array = heap.allocate(32_767, 0)

@@ -21,7 +21,7 @@ pub const record_bytes = 1024
 pub type BlockBytes = Int where 16 <= it <= 128 << 10 and it.is_power_of_two()
 
 pub data Options {
-  // No object can be larger than a block.
+  // An object that's larger than a block takes whole blocks, and is never moved.
   block_bytes: BlockBytes = 32 << 10,
   // The memory that's kept empty to copy into. It's rounded down to whole blocks, but is at least
   // one. Less of it means more passes. The default is 2% of the limit.

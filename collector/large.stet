@@ -24,6 +24,15 @@ pub inline fn Space.address_in(self, address: Int, offset: Int) -> Int {
 
 fn Space.entry(self, address: Int) -> Entry { @directory.entries[@block_of(address)] }
 
+// The range of addresses that hold references, in the block at this place in the directory.
+pub fn Space.slots_in_piece(self, place: Int) -> (Int, Int) {
+  piece = @directory.pieces()[place]
+  entry = @directory.entries[piece.head]
+  start = @start_of(piece.block)
+  slots_end = 1 + Int(entry.ref_count) - @start_of(place - entry.first)
+  (start + Int(piece.block == piece.head), start + slots_end.clamp(0, @block_words))
+}
+
 // Places a large object whose references are null and whose payload is zeros. Any free blocks will
 // do, and the open one stays open.
 pub fn Space.place_large(edit self, ref_count: u32, payload_words: u32) -> u32 {

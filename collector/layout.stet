@@ -97,6 +97,8 @@ pub spec fn Layout.block_of(self, address: Int) -> Int { block_at(@shift, addres
 
 pub spec fn Layout.start_of(self, block: Int) -> Int { start_at(@shift, block) }
 
+pub spec fn Layout.blocks_for(self, size: Int) -> Int { @block_of(size - 1) + 1 }
+
 pub spec fn Layout.end_of(self, block: Int) -> Int { @start_of(block) + @block(block).used_words }
 
 // Whether a collection has been given this block, and has yet to release it.

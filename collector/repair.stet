@@ -3,7 +3,8 @@
 //
 // A reference is noted only if its target moves before its holder. Otherwise the holder's copy is
 // scanned in time, and the reference is repaired or noted then, at its new address. So no note is
-// ever left with the address of a slot in a released block.
+// ever left with the address of a slot in a released block. A large object never moves, so all of
+// its references to small ones are noted.
 
 part proofs/repair, proofs/repair_by_notes
 
@@ -92,6 +93,10 @@ pub fn by_rescan(
 
   notes.restart(census.tallies().size)
   proof if sound { rescan_begins(plan, space, notes, census, window) }
+  for place in 0..space.directory.count {
+    scan_piece(edit space, edit notes, census, window, place, plan)
+  }
+
   scan_copies(edit space, edit notes, census, window, Position {}, plan)
   for rank in window.end..census.tallies().size {
     invariant if sound { plan.has_scanned(space.words, notes, waiting_turn(rank), []) }
@@ -206,6 +211,24 @@ fn scan_block(
   proof if sound {
     batch_is_repaired(plan, unflushed, space.words, plan.turn_after(block), batch.waiting())
   }
+}
+
+// Repairs or notes the references in one block of a large object. Only live ones are left by now.
+fn scan_piece(
+  edit space: Space,
+  edit notes: Notes,
+  census: Census,
+  window: Window,
+  place: Int,
+  plan: ProofOnly<Plan>,
+) {
+  (start, end) = space.slots_in_piece(place)
+  var batch = Batch {}
+  for slot in start..end {
+    scan_slot(edit space, edit notes, edit batch, census, window, slot, settled, plan)
+  }
+
+  redirect(edit space.words, batch.waiting())
 }
 
 inline fn scan_slot(

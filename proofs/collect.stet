@@ -13,10 +13,6 @@ spec fn Heap.is_between_passes(self, next_rank: Int) -> Bool {
     and every rank in @census.ranks { rank >= next_rank }
 }
 
-spec fn Heap.has_no_survivors(self) -> Bool {
-  every rank in 0..@census.size() { @census.tally(rank).live_words == 0 }
-}
-
 proof fn nothing_is_counted(space: Space, census: Census) {
   require is_collecting(space, census), space.words == space.original.words
   require every rank in 0..census.size() { census.tally(rank).live_words == 0 }
