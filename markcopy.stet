@@ -6,6 +6,7 @@ pub module
 part collect, proofs/collect
 
 import clock
+import hint
 import ./collector/budget as budgets { word_bytes }
 import ./collector/census {
   Census, Tally, counts_are_kept, marked_words, settled, zero_means_unmarked,
@@ -213,21 +214,29 @@ pub fn Heap.allocate(edit self, ref_count: Size, payload_words: Size) -> Ref fai
   claim never allocates
 
   size = 1 + ref_count + payload_words
-  address = if size > @space.block_words {
-    blocks = @space.blocks_for(size)
-    if blocks > @budget.block_count - @budget.reserve_blocks { fail :larger_than_heap }
-    if blocks > @space.free_count - @budget.reserve_blocks { fail :full }
-    @space.place_large(u32(ref_count), u32(payload_words))
-  } else {
-    if size > @space.room() and @space.free_count <= @budget.reserve_blocks { fail :full }
-    @space.place_blank(ref_count, payload_words)
+  if size > @space.block_words {
+    hint.cold_path()
+    return Ref { address: @allocate_large(ref_count, payload_words), epoch: @epoch }
   }
 
+  if size > @space.room() and @space.free_count <= @budget.reserve_blocks { fail :full }
+
+  address = @space.place_blank(ref_count, payload_words)
   proof if (old self).is_sound() {
     blank_object_is_sound((old self).image(), @image(), Object { address, ref_count, size })
   }
 
   Ref { address, epoch: @epoch }
+}
+
+// This is kept out of line, so that it doesn't slow a caller's loop that makes small objects.
+fn Heap.allocate_large(edit self, ref_count: Size, payload_words: Size) -> u32 fails NoRoom {
+  hint.no_inline()
+  blocks = @space.blocks_for(1 + ref_count + payload_words)
+  if blocks > @budget.block_count - @budget.reserve_blocks { fail :larger_than_heap }
+  if blocks > @space.free_count - @budget.reserve_blocks { fail :full }
+
+  @space.place_large(u32(ref_count), u32(payload_words))
 }
 
 pub fn Heap.root(self, index: Size) -> Ref? {

@@ -1,4 +1,4 @@
-// Remembers roughly where the objects are that didn't fit on the mark stack.
+// Remembers roughly where the objects are that are large, or didn't fit on the mark stack.
 
 // The part of a block that has deferred objects, as offsets in words. It's empty if `end` is 0.
 pub data Span { start: u16 = 0xffff, end: u16 = 0 }

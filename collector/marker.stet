@@ -20,8 +20,8 @@ pub type Marker {
   // The first `depth` are marked objects whose references are still to be followed.
   stack: List<u32>,
   depth: Size = 0,
-  // An object that doesn't fit on the stack is flagged in its header instead, and found again by
-  // its block's span.
+  // An object that's large or doesn't fit on the stack is flagged in its header instead, and found
+  // again by its block's span.
   backlog: Backlog,
   progress: ProofOnly<Progress> = proof_only(Progress {}),
   roots_done: ProofOnly<Int> = proof_only(0),
@@ -155,14 +155,8 @@ inline fn Marker.follow(
   claim if sound { @is_between_objects(space, census, notes) }
   claim @has_paid_for_work(space, old self, old space.words)
 
-  header = space.words[address]
-  if object.is_large(header) {
-    @follow_large(address, edit space, edit census, edit notes)
-    return
-  }
-
   holder_rank = census.ranks[space.block_of(address)]
-  for slot in address + 1..address + 1 + object.ref_count(header) {
+  for slot in address + 1..address + 1 + object.ref_count(space.words[address]) {
     invariant @has_paid_for_work(space, old self, old space.words)
     invariant if sound {
       @is_noting(space, census, notes)
@@ -260,7 +254,8 @@ inline fn Marker.mark_next(edit self, edit space: Space, edit census: Census) {
 
   if object.ref_count(header) == 0 { return }
 
-  if @depth < @stack.size {
+  // A large object always waits in the backlog, so that the loop in `drain` needn't test for one.
+  if @depth < @stack.size and not object.is_large(header) {
     @stack[@depth] = address
     @depth += 1
   } else {
@@ -344,7 +339,12 @@ fn Marker.resume_block(edit self, edit space: Space, edit census: Census, edit n
         prove @is_noting(space, census, notes)
       }
 
-      @follow(address, edit space, edit census, edit notes)
+      if object.is_large(header) {
+        @follow_large(address, edit space, edit census, edit notes)
+      } else {
+        @follow(address, edit space, edit census, edit notes)
+      }
+
       @drain(edit space, edit census, edit notes)
     }
 

@@ -14,13 +14,13 @@ const count_mask: u32 = (1 << count_bits) - 1
 // The object is live.
 pub const marked: u32 = 1 << 31
 
-// The object is marked, but its references haven't been followed, as the mark stack was full.
+// The object is marked, but waits in the backlog for its references to be followed.
 pub const deferred: u32 = 1 << 30
 
 // Its counts add up to more than any block holds, which is how a large object is recognized.
 pub const large_header: u32 = count_mask | (count_mask << count_bits)
 
-pub fn is_large(header: u32) -> Bool { size(header) > 1 << count_bits }
+pub fn is_large(header: u32) -> Bool { header & large_header == large_header }
 
 pub fn header(ref_count: Int, payload_words: Int) -> u32 {
   require 0 <= ref_count <= count_mask, 0 <= payload_words <= count_mask
