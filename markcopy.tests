@@ -185,12 +185,17 @@ test "the largest array that fits in a block keeps all of its items" {
   }
 }
 
-// Fills the heap with objects of all sizes that refer to each other at random. Each one's payload
-// begins with a serial number, from `first` up.
-fn fill_with_tangle(edit heap: Heap, seed: u64, first: u32) {
+// Fills the heap with objects of all sizes that refer to each other at random. Each small one's
+// payload begins with a serial number, from `first` up.
+fn fill_with_tangle(edit heap: Heap, seed: u64, first: u32, has_large: Bool = false) {
   var rng = random.new(seed), serial = first
   var known = List.filled_by(heap.budget.root_count, i => heap.root(i))
   loop {
+    if has_large and rng.chance(0.05) {
+      large = heap.allocate(rng.between(1, 40), 15) catch :full { continue }
+      known.push(large)
+    }
+
     ref_count = rng.between(1, 4)
     payload_words = if rng.chance(0.1) { rng.between(1, 15 - ref_count) } else { 1 }
     node = heap.allocate(ref_count, payload_words) catch :full { break }
@@ -225,6 +230,7 @@ fn serials(heap: Heap) -> List<u32> {
   found
 }
 
+// Those of the small objects, which are the ones with under 15 words of payload.
 fn reachable_serials(heap: Heap) -> List<u32> {
   var found = Set<Ref>(), waiting = List.filled_by(heap.budget.root_count, i => heap.root(i))
   while waiting.pop() is some(next) {
@@ -234,13 +240,14 @@ fn reachable_serials(heap: Heap) -> List<u32> {
     for i in 0..heap.ref_count(ref) { waiting.push(heap.ref(ref, i)) }
   }
 
-  found.map(ref => heap.payload(ref)[0])
+  found.filter(ref => heap.payload_words(ref) < 15).map(ref => heap.payload(ref)[0])
 }
 
 test "survivors lie in the order that they were allocated in" (seed: u64) {
+  has_large = each(false, true)
   var heap = small_heap(20, notes_bytes: each(0, 128, ample_notes_bytes))
   for round in 0..3 {
-    fill_with_tangle(edit heap, seed +% u64(round), first: u32(round * 1000))
+    fill_with_tangle(edit heap, seed +% u64(round), first: u32(round * 1000), has_large: has_large)
     survivors = reachable_serials(heap).sorted()
     _ = heap.collect()
     expect serials(heap) == survivors
@@ -250,10 +257,10 @@ test "survivors lie in the order that they were allocated in" (seed: u64) {
 // The roots, and the words that are in use in each block.
 data Layout { roots: List<u32>, blocks: List<List<u32>> }
 
-fn layouts_by_pass(seed: u64, notes_bytes: Size) -> List<Layout> {
+fn layouts_by_pass(seed: u64, notes_bytes: Size, has_large: Bool) -> List<Layout> {
   var heap = small_heap(20, notes_bytes), layouts = List<Layout>()
   for round in 0..3 {
-    fill_with_tangle(edit heap, seed +% u64(round), first: u32(round * 1000))
+    fill_with_tangle(edit heap, seed +% u64(round), first: u32(round * 1000), has_large: has_large)
     report = heap.collect_watching((between, _) => {
       space = between.space
       blocks =
@@ -268,8 +275,11 @@ fn layouts_by_pass(seed: u64, notes_bytes: Size) -> List<Layout> {
 }
 
 test "after every pass, notes that overflow leave the same words as ample ones" (seed: u64) {
-  expected = layouts_by_pass(seed, ample_notes_bytes)
-  for chunks in [0, 1, 3, 8] { expect layouts_by_pass(seed, chunks * 64) == expected }
+  has_large = each(false, true)
+  expected = layouts_by_pass(seed, ample_notes_bytes, has_large)
+  for chunks in [0, 1, 3, 8] {
+    expect layouts_by_pass(seed, chunks * 64, has_large) == expected
+  }
 }
 
 test "a tangle can overflow the largest of those pools" {

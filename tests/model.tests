@@ -12,6 +12,8 @@ data Node { targets: List<Int?>, payload: List<u32> }
 
 fn Node.bytes(self) -> Int { 4 * (1 + @targets.size + @payload.size) }
 
+fn Node.is_large(self, block_bytes: Int) -> Bool { @bytes() > block_bytes }
+
 data Graph {
   // The nodes that haven't been collected, oldest first.
   nodes: Map<Int, Node> = Map(),
@@ -33,10 +35,11 @@ fn Graph.drop_garbage(edit self) {
   @nodes.retain((id, _) => live.has(id))
 }
 
-// Which block each node is in, counting from 0, when they're packed in order.
+// Which block each small node is in, counting from 0, when they're packed in order.
 fn Graph.packing(self, block_bytes: Int) -> Map<Int, Int> {
   var blocks = Map<Int, Int>(), block = -1, room = 0
   for id, node in @nodes {
+    if node.is_large(block_bytes) { continue }
     if node.bytes() > room {
       block += 1
       room = block_bytes
@@ -50,16 +53,20 @@ fn Graph.packing(self, block_bytes: Int) -> Map<Int, Int> {
 }
 
 fn Graph.blocks_needed(self, block_bytes: Int) -> Int {
-  (@packing(block_bytes).values().last() else -1) + 1
+  large = @nodes.values().filter(node => node.is_large(block_bytes))
+  large_blocks = large.sum(node => node.bytes().ceil_div(block_bytes))
+  (@packing(block_bytes).values().last() else -1) + 1 + large_blocks
 }
 
 // What each of the `waiting` blocks needs for its notes, while they're yet to move. That's a note
-// for every reference from a later block or from one that has moved, and 15 notes take 64 bytes.
+// for every reference from a later block, from one that has moved or from a large node, and 15
+// notes take 64 bytes.
 fn Graph.notes_needed(self, packing: Map<Int, Int>, waiting: [Int]) -> List<Int> {
   var counts = Map<Int, Int>()
   for id, node in @nodes {
     for target in node.targets {
-      (from, to) = (packing[id], packing[target else continue])
+      to = packing.get(target else continue) else continue
+      from = packing.get(id) else -1
       if from > to or not waiting.has(from) { counts.increment(to) }
     }
   }
@@ -71,7 +78,7 @@ fn Graph.notes_needed(self, packing: Map<Int, Int>, waiting: [Int]) -> List<Int>
 type Forecast {
   budget: Budget,
   live: Graph,
-  // Which block each node was in when the collection began.
+  // Which block each small node was in when the collection began.
   packing: Map<Int, Int>,
   // The blocks whose survivors are yet to move. The first `noted` of them have all their notes.
   waiting: List<Int>,
@@ -84,7 +91,7 @@ fn Forecast.after_marking(graph: Graph, budget: Budget) -> Forecast {
   var live = copy graph
   live.drop_garbage()
   packing = graph.packing(budget.block_bytes)
-  waiting = Set.of(live.nodes.map((id, _) => packing[id])).keys()
+  waiting = Set.of(live.nodes.filter_map((id, _) => packing.get(id))).keys()
   blocks_before = graph.blocks_needed(budget.block_bytes)
 
   var forecast = Forecast { budget, live, packing, waiting }
@@ -109,25 +116,50 @@ fn Forecast.take_notes(edit self, count: Int) -> Int {
   most
 }
 
-fn Forecast.moved(self) -> Graph {
-  var moved = copy @live
-  moved.nodes.retain((id, _) => not @waiting.has(@packing[id]))
-  moved
+// The nodes that have moved, and the large ones, which never will.
+fn Forecast.settled(self) -> Graph {
+  var settled = copy @live
+  settled.nodes.retain((id, _) => not (@packing.get(id) is some(block) and @waiting.has(block)))
+  settled
 }
 
 fn Forecast.next_pass(edit self, released_blocks: Int) -> Pass {
-  (old_blocks, bytes_before) = (@waiting.size, @moved().bytes())
+  (old_blocks, bytes_before) = (@waiting.size, @settled().bytes())
   @waiting.remove_range(0, released_blocks)
-  moved = @moved()
+  settled = @settled()
   rescanned = released_blocks > @noted
   most_notes = @take_notes(if rescanned { @waiting.size } else { @noted - released_blocks })
-  blocks = old_blocks + moved.blocks_needed(@budget.block_bytes)
+  blocks = old_blocks + settled.blocks_needed(@budget.block_bytes)
   peak_bytes = @budget.table_bytes() + blocks * @budget.block_bytes + most_notes
 
   @report.passes += 1
   @report.rescans += Int(rescanned)
   @report.peak_bytes = max(@report.peak_bytes, peak_bytes)
-  Pass { released_blocks, copied_bytes: moved.bytes() - bytes_before, rescanned, peak_bytes }
+  Pass { released_blocks, copied_bytes: settled.bytes() - bytes_before, rescanned, peak_bytes }
+}
+
+// Reads a payload by its stretches. In a large object, each but the last ends with its block.
+fn payload_of(heap: Heap, ref: Ref) -> List<u32> {
+  var words = List<u32>()
+  while words.size < heap.payload_words(ref) {
+    offset = 1 + heap.ref_count(ref) + words.size
+    block_words = heap.budget.block_bytes / 4
+    stretch = heap.stretch(ref, words.size)
+    expect stretch.size
+      == min(block_words - offset % block_words, heap.payload_words(ref) - words.size)
+    words.extend(stretch)
+  }
+
+  words
+}
+
+fn write_payload(edit heap: Heap, ref: Ref, words: [u32]) {
+  var done = 0
+  while done < words.size {
+    edit stretch = heap.stretch(ref, done)
+    stretch.copy_from(words[done..done + stretch.size])
+    done += stretch.size
+  }
 }
 
 // Checks that the roots reach the same shape and contents in both, and that no reference on the way
@@ -146,7 +178,9 @@ fn expect_same(heap: Heap, graph: Graph) -> Map<Int, Ref> {
 
     places[id] = ref
     node = graph.nodes[id]
-    expect heap.ref_count(ref) == node.targets.size and heap.payload(ref) == node.payload
+    expect heap.ref_count(ref) == node.targets.size and payload_of(heap, ref) == node.payload
+    expect List.filled_by(heap.payload_words(ref), i => heap.word(ref, i)) == node.payload
+    if not node.is_large(heap.budget.block_bytes) { expect heap.payload(ref) == node.payload }
     for i, next in node.targets { waiting.push((next, heap.ref(ref, i))) }
   }
 
@@ -155,12 +189,17 @@ fn expect_same(heap: Heap, graph: Graph) -> Map<Int, Ref> {
 }
 
 // Allocates and links objects at random in both, until the heap is full or sometimes sooner.
-fn mutate(edit heap: Heap, edit graph: Graph, edit rng: Rng) {
+fn mutate(edit heap: Heap, edit graph: Graph, edit rng: Rng, large_chance: F64) {
   budget = heap.budget
   largest = min([2, 6, 64][rng.below(3)], budget.block_bytes / 4)
   var known = expect_same(heap, graph).map((id, ref) => (id, ref))
   for _ in 0..rng.between(1, 200) {
-    words = rng.below(largest)
+    words = if rng.chance(large_chance) {
+      rng.between(budget.block_bytes / 4 - 1, budget.block_bytes + 1)
+    } else {
+      rng.below(largest)
+    }
+
     ref_count = rng.between(0, words)
     node = Node {
       targets: List.filled(ref_count, none),
@@ -170,14 +209,23 @@ fn mutate(edit heap: Heap, edit graph: Graph, edit rng: Rng) {
     id = graph.next_id
     graph.next_id += 1
     graph.nodes[id] = node
-    if graph.blocks_needed(budget.block_bytes) > budget.block_count - budget.reserve_blocks {
-      expect heap.allocate(ref_count, node.payload.size) fails :full
+    usable_blocks = budget.block_count - budget.reserve_blocks
+    if graph.blocks_needed(budget.block_bytes) > usable_blocks {
+      if node.bytes() > usable_blocks * budget.block_bytes {
+        expect heap.allocate(ref_count, node.payload.size) fails :larger_than_heap
+      } else {
+        expect heap.allocate(ref_count, node.payload.size) fails :full
+      }
+
       _ = graph.nodes.swap_remove(id)
+      if node.is_large(budget.block_bytes) { continue }
       break
     }
 
     ref = heap.allocate(ref_count, node.payload.size)
-    heap.payload(ref).copy_from(node.payload)
+    expect payload_of(heap, ref).all(word => word == 0)
+    for i in 0..ref_count { expect heap.ref(ref, i) is none }
+    write_payload(edit heap, ref, node.payload)
     known.push((id, ref))
   }
 
@@ -212,30 +260,47 @@ fn random_heap(edit rng: Rng) -> Heap {
   Heap.new(1200 + notes_bytes + rng.between(6, 30) * (block_bytes + 60), options)
 }
 
+// Checks what `expect_same` does, and returns which block each large node is in.
+fn large_blocks(heap: Heap, graph: Graph) -> Map<Int, Int> {
+  var places = expect_same(heap, graph)
+  places.retain((id, _) => graph.nodes[id].is_large(heap.budget.block_bytes))
+  Map.of_pairs(places.map((id, ref) => (id, heap.block_of(ref))))
+}
+
 fn collect_both(edit heap: Heap, edit graph: Graph) {
   budget = heap.budget
+  blocks_before = large_blocks(heap, graph)
   var forecast = Forecast.after_marking(graph, budget)
   graph.drop_garbage()
   report = heap.collect_watching((between, pass) => {
-    _ = expect_same(between, graph)
+    expect large_blocks(between, graph) == blocks_before
     expect between.free_blocks() >= budget.reserve_blocks
     expected = forecast.next_pass(pass.released_blocks)
     expect pass == expected
   })
 
-  _ = expect_same(heap, graph)
+  expect large_blocks(heap, graph) == blocks_before
   expect heap.free_blocks() == budget.block_count - graph.blocks_needed(budget.block_bytes)
   expect forecast.waiting.is_empty() and report == forecast.report
   expect report.peak_bytes <= budget.limit_bytes
   if budget.notes_bytes == ample_notes_bytes { expect report.rescans == 0 }
 }
 
-test "after every pass, the heap holds what a plain graph does" (seed: u64) {
-  set_time_limit(120s)
+fn run_both(seed: u64, large_chance: F64) {
   var rng = random.new(seed), graph = Graph {}
   var heap = random_heap(edit rng)
   for _ in 0..4 {
-    mutate(edit heap, edit graph, edit rng)
+    mutate(edit heap, edit graph, edit rng, large_chance)
     collect_both(edit heap, edit graph)
   }
+}
+
+test "after every pass, the heap holds what a plain graph does" (seed: u64) {
+  set_time_limit(120s)
+  run_both(seed, large_chance: 0.0)
+}
+
+test "so does a heap with a few large objects, or with many" (seed: u64, has_many: Bool) {
+  set_time_limit(120s)
+  run_both(seed, large_chance: if has_many { 0.5 } else { 0.05 })
 }
