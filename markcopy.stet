@@ -197,7 +197,7 @@ pub fn Heap.allocate(edit self, ref_count: Size, payload_words: Size) -> Ref fai
   spec left = after_object((old @space).left(), words, (old @space).block_words)
   spec is_large = words > (old @space).block_words
   spec needed = if is_large {
-    (old @space).layout.blocks_for(words)
+    words.ceil_div((old @space).block_words)
   } else {
     old @space.free_count - left.blocks
   }

@@ -3,6 +3,11 @@
 // An object's blocks are next to each other in one list, so any of them is found in constant time.
 // The list is outside the heap, so that an object takes no more blocks than its words need.
 
+part proofs/directory
+
+import ./layout { Layout, Portion, Shift, block_at, blocks_for, portion_at }
+import ./object { null }
+
 // One block of a large object. `head` is the object's first block, which has its header.
 pub data Piece { block: u32 = 0, head: u32 = 0 }
 
@@ -20,6 +25,8 @@ pub type Directory {
 }
 
 pub fn Directory.new(block_count: Size) -> Directory {
+  claim result.count == 0 and result.has_room_for(block_count)
+
   Directory {
     list: List.filled(block_count, Piece {}),
     entries: List.filled(block_count, Entry {}),
@@ -44,9 +51,15 @@ pub fn Directory.add(edit self, piece: Piece, ref_count: u32, payload_words: u32
 }
 
 // Drops the blocks that have no words in use, and closes the gaps that they leave in the list.
-pub fn Directory.drop_empty(edit self, used_words: [u32]) {
+pub fn Directory.drop_empty(edit self, used_words: [u32], change: ProofOnly<Dropping>) {
+  spec sound = (old self).lists(change.shift, change.before) and change.follows(used_words)
+  claim if sound { @lists(change.shift, change.after) }
+
   var kept = 0
   for place in 0..@count {
+    invariant 0 <= kept <= place
+    invariant if sound { @has_kept(old self, change, place, kept) }
+
     piece = @list[place]
     if used_words[piece.block] == 0 { continue }
     if piece.block == piece.head { @entries[piece.head].first = u32(kept) }

@@ -19,7 +19,10 @@ test "the room that a dropped object had in the list is used again" {
   directory.add_object([0, 1], 1)
   directory.add_object([6, 2, 5], 2)
   directory.add_object([3, 4], 3)
-  directory.drop_empty([0, 0, 16, 0, 0, 4, 16])
+  directory.drop_empty(
+    [0, 0, 16, 0, 0, 4, 16],
+    proof_only(Dropping { shift: 4, before: [], after: [] }),
+  )
   expect directory.pieces().map(piece => piece.block) == [6, 2, 5]
 
   directory.add_object([4, 3, 1, 0], 4)

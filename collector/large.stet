@@ -62,7 +62,12 @@ pub fn Space.sweep_large(edit self) -> Int {
     if not object.has(@words[@start_of(piece.head)], marked) { @release(piece.block) }
   }
 
-  @directory.drop_empty(@used_words)
+  @directory.drop_empty(
+    @used_words,
+    proof_only(
+      Dropping { shift: @block_shift, before: (old @layout).portions, after: @layout.portions }
+    ),
+  )
 
   var live_words = 0
   for piece in @directory.pieces() {

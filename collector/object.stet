@@ -20,12 +20,17 @@ pub const deferred: u32 = 1 << 30
 // Its counts add up to more than any block holds, which is how a large object is recognized.
 pub const large_header: u32 = count_mask | (count_mask << count_bits)
 
-pub fn is_large(header: u32) -> Bool { header & large_header == large_header }
+pub fn is_large(header: u32) -> Bool {
+  claim result == (size(header) == size(large_header))
+
+  header & large_header == large_header
+}
 
 pub fn header(ref_count: Int, payload_words: Int) -> u32 {
   require 0 <= ref_count <= count_mask, 0 <= payload_words <= count_mask
   claim result & count_mask == ref_count and size(result) == 1 + ref_count + payload_words
   claim not has(result, marked) and not has(result, deferred)
+  claim is_large(result) == (ref_count == count_mask and payload_words == count_mask)
 
   u32(ref_count) | (u32(payload_words) << count_bits)
 }
@@ -40,7 +45,8 @@ pub fn size(header: u32) -> Int { 1 + ref_count(header) + payload_words(header) 
 pub fn has(header: u32, flag: u32) -> Bool { (header & flag) != 0 }
 
 pub spec fn has_counts_of(header: u32, other: u32) -> Bool {
-  ref_count(header) == ref_count(other)
+  is_large(header) == is_large(other)
+    and ref_count(header) == ref_count(other)
     and (header >> count_bits) & count_mask == (other >> count_bits) & count_mask
 }
 

@@ -4,7 +4,7 @@
 part large
 
 import ./budget { Budget, word_bytes }
-import ./directory { Directory, Entry, Piece }
+import ./directory { Directory, Dropping, Entry, Piece }
 import ./image { Image }
 import ./layout { Layout, Object, Shift, block_at, start_at, turn_at, word_at, words_per_block }
 import ./object { marked, null }
