@@ -111,11 +111,12 @@ fn Heap.mark(edit self) -> Report {
   @marker.mark(@roots, edit @space, edit @census, edit @notes)
 
   peak_bytes = take_peak_bytes(@budget, @space, edit @notes)
+  spec unswept = @space
   large_bytes = @space.sweep_large() * word_bytes
   spec marked = Stage.of(@space, @census, @roots, 0)
   spec counted = @census
   proof if sound {
-    marked_heap_is_steady(@space, @census, @notes)
+    swept_heap_is_steady(unswept, @space, @census, @notes)
     survivors_are_counted(marked, counted)
   }
 
@@ -180,7 +181,12 @@ fn Heap.evacuate(edit self, window: Window) -> Pass {
   prove if sound { outset.has_reached(@space, window.end, 0) }
 
   rescanned = not @notes.are_complete_before(window.end)
-  spec plan = Plan { stage: Stage.of(@space, @census, @roots, window.end), rescans: rescanned }
+  spec plan = Plan {
+    stage: Stage.of(@space, @census, @roots, window.end),
+    directory: @space.directory,
+    rescans: rescanned,
+  }
+
   repair.roots(edit @roots, @space, @census, window, proof_only(plan))
   if rescanned {
     repair.by_rescan(edit @space, edit @notes, @census, window, proof_only(plan))

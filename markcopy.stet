@@ -22,7 +22,7 @@ import ./collector/release
 import ./collector/repair { Plan }
 import ./collector/space { Space }
 import ./collector/stage {
-  Stage, evacuated_heap_is_sound, marked_heap_is_steady, repaired_heap_has_graph,
+  Stage, evacuated_heap_is_sound, repaired_heap_has_graph, swept_heap_is_steady,
 }
 import ./collector/window { Window, is_sure_to_fit, window_size }
 
@@ -111,15 +111,9 @@ spec fn Heap.stands_for(self, target: Ref?, word: u32) -> Bool {
   }
 }
 
-// There's an object here, and its header hasn't been overwritten by the address of a copy.
-spec fn Heap.has_object_at(self, address: Int) -> Bool {
-  @space.layout.is_object(address)
-    and @space.layout.owner(address).has_header(@image().word(address))
-}
-
 spec fn Heap.is_readable(self) -> Bool {
   @space.is_valid() and every address: u32 {
-    if @image().reaches(address) { @has_object_at(address) }
+    if @image().reaches(address) { @space.has_object_at(address) }
   }
 }
 
@@ -128,9 +122,29 @@ spec fn Heap.can_read(self, ref: Ref) -> Bool {
   (@is_sound() and @gave_out(ref)) or (@is_readable() and @image().reaches(ref.address))
 }
 
-// The Ref hasn't expired, and its object has a reference with this index.
+// Where an object has the reference with this index.
+spec fn Heap.slot_at(self, holder: Ref, index: Int) -> Int {
+  @space.locate(holder.address, 1 + index)
+}
+
+// The Ref hasn't expired, its object has a reference with this index, and `slot_at` finds it.
 spec fn Heap.has_slot(self, holder: Ref, index: Int) -> Bool {
-  holder.epoch == @epoch and index < @space.layout.owner(holder.address).ref_count
+  holder.epoch == @epoch
+    and index < @space.layout.owner(holder.address).ref_count
+    and @space.layout.has_word_at(holder.address, 1 + index, @slot_at(holder, index))
+}
+
+// These two say the same of a word of payload.
+spec fn Heap.payload_at(self, holder: Ref, index: Int) -> Int {
+  @space.locate(holder.address, 1 + @space.layout.owner(holder.address).ref_count + index)
+}
+
+spec fn Heap.has_payload_word(self, holder: Ref, index: Int) -> Bool {
+  owner = @space.layout.owner(holder.address)
+  offset = 1 + owner.ref_count + index
+  holder.epoch == @epoch
+    and offset < owner.size
+    and @space.layout.has_word_at(holder.address, offset, @payload_at(holder, index))
 }
 
 spec fn Heap.reaches_no_released_block(self) -> Bool {
@@ -186,28 +200,33 @@ fn first_epoch() -> Int { clock.random_id(1 << 62) }
 // of those, and 4 for a header. This never collects, so if the heap is full, collect and try again.
 // An object that's larger than a block takes whole blocks, wherever there are free ones.
 pub fn Heap.allocate(edit self, ref_count: Size, payload_words: Size) -> Ref fails NoRoom {
+  spec words = 1 + ref_count + payload_words
+  spec block_words = (old @space).block_words
+  spec is_large = words > block_words
   claim if (old self).is_sound() { @is_sound() and (fails or @gave_out(result)) }
   claim if (old self).is_sound() and succeeds {
-    added = Object { address: result.address, ref_count, size: 1 + ref_count + payload_words }
+    added = Object { address: result.address, ref_count, size: words, is_large }
     result.epoch == @epoch and @image().has_added((old self).image(), added)
   }
 
-  // It fails just if the object doesn't fit, and then changes nothing.
-  spec words = 1 + ref_count + payload_words
-  spec left = after_object((old @space).left(), words, (old @space).block_words)
-  spec is_large = words > (old @space).block_words
-  spec needed = if is_large {
-    words.ceil_div((old @space).block_words)
-  } else {
-    old @space.free_count - left.blocks
-  }
-
-  claim if needed > @budget.block_count - @budget.reserve_blocks {
+  // It fails just if the object doesn't fit, and then changes nothing. For a large one, all that
+  // matters is how many blocks are free.
+  spec left = after_object((old @space).left(), words, block_words)
+  claim if words > (@budget.block_count - @budget.reserve_blocks) * block_words {
     fails :larger_than_heap
-  } else if needed > old @space.free_count - @budget.reserve_blocks {
+  } else if is_large and words > (old @space.free_count - @budget.reserve_blocks) * block_words {
+    fails :full
+  } else if not is_large and left.blocks < @budget.reserve_blocks {
     fails :full
   } else {
     succeeds
+  }
+
+  // A large object takes no more blocks than it needs, and small ones keep the room that they had.
+  claim if is_large and succeeds {
+    taken = old @space.free_count - @space.free_count
+    (taken - 1) * block_words < words <= taken * block_words
+      and @space.room() == (old @space).room()
   }
 
   claim if fails { identical(self, old self) }
@@ -231,12 +250,20 @@ pub fn Heap.allocate(edit self, ref_count: Size, payload_words: Size) -> Ref fai
 
 // This is kept out of line, so that it doesn't slow a caller's loop that makes small objects.
 fn Heap.allocate_large(edit self, ref_count: Size, payload_words: Size) -> u32 fails NoRoom {
+  proved require 1 + ref_count + payload_words > @space.block_words
+
   hint.no_inline()
   blocks = @space.blocks_for(1 + ref_count + payload_words)
   if blocks > @budget.block_count - @budget.reserve_blocks { fail :larger_than_heap }
   if blocks > @space.free_count - @budget.reserve_blocks { fail :full }
 
-  @space.place_large(u32(ref_count), u32(payload_words))
+  address = @space.place_large(u32(ref_count), u32(payload_words))
+  proof if (old self).is_sound() {
+    added = Object { address, ref_count, size: 1 + ref_count + payload_words, is_large: true }
+    blank_object_is_sound((old self).image(), @image(), added)
+  }
+
+  address
 }
 
 pub fn Heap.root(self, index: Size) -> Ref? {
@@ -268,7 +295,7 @@ pub fn Heap.ref_count(self, holder: Ref) -> Int {
 // Reads one of an object's references.
 pub fn Heap.ref(self, holder: Ref, index: Size) -> Ref? {
   claim if @can_read(holder) { @has_slot(holder, index) }
-  claim @stands_for(result, @image().word(holder.address + 1 + index))
+  claim @stands_for(result, @image().word(@slot_at(holder, index)))
   claim if @is_sound() and @gave_out(holder) { @gave_out(result) }
   claim never allocates
 
@@ -276,7 +303,7 @@ pub fn Heap.ref(self, holder: Ref, index: Size) -> Ref? {
 }
 
 pub fn Heap.set_ref(edit self, holder: Ref, index: Size, target: Ref?) {
-  spec words = (old @space.words).with_item_at(holder.address + 1 + index, word_for(target))
+  spec words = (old @space.words).with_item_at((old self).slot_at(holder, index), word_for(target))
   claim @image() == Image { ..(old self).image(), words }
   claim if (old self).is_sound() and (old self).gave_out(holder) { @has_slot(holder, index) }
   claim if (old self).is_sound() and (old self).gave_out(holder) and (old self).gave_out(target) {
@@ -304,13 +331,15 @@ pub fn Heap.payload(self, holder: Ref) -> edit [u32] {
 pub proof fn payload_is_rest_of_object(heap: Heap, holder: Ref) {
   spec owner = heap.space.layout.owner(holder.address)
 
-  require heap.can_read(holder), holder.epoch == heap.epoch
+  require heap.can_read(holder), holder.epoch == heap.epoch, not owner.is_large
 
   claim heap.payload(holder) == heap.space.words[holder.address + 1 + owner.ref_count..owner.end()]
 }
 
 // How many words of payload an object has.
 pub fn Heap.payload_words(self, holder: Ref) -> Int {
+  spec owner = @space.layout.owner(holder.address)
+  claim if @can_read(holder) { 1 + owner.ref_count + result == owner.size }
   claim never allocates
 
   @space.payload_words(@address_of(holder))
@@ -318,12 +347,24 @@ pub fn Heap.payload_words(self, holder: Ref) -> Int {
 
 // Reads one word of an object's payload, in constant time.
 pub fn Heap.word(self, holder: Ref, index: Size) -> u32 {
+  claim if @can_read(holder) {
+    @has_payload_word(holder, index) and result == @image().word(@payload_at(holder, index))
+  }
+
   claim never allocates
 
   @space.words[@word_of(holder, index)]
 }
 
 pub fn Heap.set_word(edit self, holder: Ref, index: Size, value: u32) {
+  claim if (old self).is_sound() and (old self).gave_out(holder) {
+    at = (old self).payload_at(holder, index)
+    @is_sound()
+      and @has_payload_word(holder, index)
+      and @image()
+        == Image { ..(old self).image(), words: (old @space.words).with_item_at(at, value) }
+  }
+
   claim never allocates
 
   at = @word_of(holder, index)
@@ -336,6 +377,22 @@ pub fn Heap.stretch(self, holder: Ref, index: Size) -> edit [u32] {
   start = @word_of(holder, index)
   block_end = @space.start_of(@space.block_of(start) + 1)
   @space.words[start..min(block_end, start + @payload_words(holder) - index)]
+}
+
+pub proof fn stretch_is_part_of_payload(heap: Heap, holder: Ref, index: Size) {
+  spec layout = heap.space.layout
+  spec owner = layout.owner(holder.address)
+  spec start = heap.payload_at(holder, index)
+  spec block_end = layout.start_of(layout.block_of(start) + 1)
+  spec size = min(block_end - start, owner.size - 1 - owner.ref_count - index)
+
+  require heap.can_read(holder), holder.epoch == heap.epoch
+
+  claim if heap.stretch(holder, index) returns words {
+    words.size == size > 0 and every i, word in words {
+      heap.payload_at(holder, index + i) == start + i and word == heap.image().word(start + i)
+    }
+  }
 }
 
 // Which block an object's header is in, from 0 up to `budget.block_count`.

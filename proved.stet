@@ -9,3 +9,11 @@ pub fn write_payload(edit heap: Heap, holder: Ref, words: [u32]) {
 
   heap.payload(holder).copy_from(words)
 }
+
+// Nor can anything that's written to a stretch, whatever the object's size.
+pub fn write_stretch(edit heap: Heap, holder: Ref, index: Size, words: [u32]) {
+  claim if (old heap).is_sound() and (old heap).gave_out(holder) { heap.is_sound() }
+  claim every ref: Ref { heap.gave_out(ref) == (old heap).gave_out(ref) }
+
+  heap.stretch(holder, index).copy_from(words)
+}

@@ -42,6 +42,8 @@ pub fn Directory.block(self, head: Int, number: Int) -> u32 {
 
 // Adds the next block of an object that has these counts. Its head comes first.
 pub fn Directory.add(edit self, piece: Piece, ref_count: u32, payload_words: u32) {
+  claim @has_added(old self, piece, ref_count, payload_words)
+
   if piece.block == piece.head {
     @entries[piece.head] = Entry { first: u32(@count), ref_count, payload_words }
   }

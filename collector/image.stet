@@ -1,7 +1,7 @@
 // A heap's objects and roots at one moment. The package's main claims are stated in these terms,
 // and none of it is built.
 
-import ./layout { Layout, Object, word_at }
+import ./layout { Layout, Object, Portion, portion_at, word_at }
 import ./object { deferred, marked, null }
 
 pub spec data Image { layout: Layout, words: List<u32>, roots: List<u32> }
@@ -64,10 +64,28 @@ pub spec fn Image.has_survivor(self, address: Int, original: Image) -> Bool {
     and original.reaches(origin)
     and now.size == was.size
     and now.ref_count == was.ref_count
-    and every at in address + 1..now.end() {
+    and now.is_large == was.is_large
+    and (not now.is_large or origin == address)
+    and every at in 0..@layout.size() {
       word = original.word(origin + at - address)
-      if at <= address + now.ref_count { @is_same_ref(@word(at), word) } else { @word(at) == word }
+      if @layout.owner(at) == now and at != address {
+        if @layout.is_slot(at) { @is_same_ref(@word(at), word) } else { @word(at) == word }
+      }
     }
+}
+
+// Each large object that was reachable has the blocks that it had, in the same order, and no other
+// block is a large object's.
+pub spec fn keeps_reachable_large(portions: [Portion], original: Image) -> Bool {
+  opaque
+  every block in 0..portions.size {
+    (now, was) = (portion_at(portions, block), original.layout.portion(block))
+    if was.owner.is_large and original.reaches(was.owner.address) {
+      now == was
+    } else {
+      not now.owner.is_large
+    }
+  }
 }
 
 // The roots reach the same graph as they did in `original`, with no object lost, changed or
@@ -75,6 +93,7 @@ pub spec fn Image.has_survivor(self, address: Int, original: Image) -> Bool {
 pub spec fn Image.has_graph_of(self, original: Image) -> Bool {
   opaque
   @roots.size == original.roots.size
+    and keeps_reachable_large(@layout.portions, original)
     and (every i, root in @roots { @is_same_ref(root, original.roots[i]) })
     and (every address: u32 {
       if @reaches(address) { @has_survivor(address, original) }
@@ -107,16 +126,18 @@ pub spec fn Image.has_added(self, before: Image, added: Object) -> Bool {
   @roots == before.roots
     and @layout.size() == before.layout.size()
     and @layout.is_object(added.address)
+    and @layout.owner(added.address) == added
     and added.has_header(header)
     and not object.has(header, marked)
     and not object.has(header, deferred)
     and every at in 0..@layout.size() {
-      if added.address <= at < added.end() {
+      if @layout.owner(at) == added {
         not before.layout.is_used(at)
-          and @layout.owner(at) == added
           and (at == added.address or @word(at) == if @layout.is_slot(at) { null } else { 0 })
       } else {
-        @layout.owner(at) == before.layout.owner(at) and @word(at) == before.word(at)
+        @layout.owner(at) == before.layout.owner(at)
+          and @layout.offset(at) == before.layout.offset(at)
+          and @word(at) == before.word(at)
       }
     }
 }

@@ -7,7 +7,7 @@ part proofs/marker
 
 import ./backlog { Backlog, Span }
 import ./budget { Budget }
-import ./census { Census, needs_note, settled, tallies_follow_header }
+import ./census { Census, needs_note, rank_of, settled, tallies_follow_header }
 import ./image { Image, closed_set_has_all_reached, roots_are_reached, target_is_reached }
 import ./layout { Layout, Object, next_is_object, word_at }
 import ./notes { Notes }
@@ -149,9 +149,8 @@ inline fn Marker.follow(
   edit census: Census,
   edit notes: Notes,
 ) {
-  spec sound = (old self).is_noting(old space, old census, old notes)
-    and (old space).layout.is_object(address)
-    and old @progress == (old @progress).following((old space).layout.owner(address))
+  spec sound = (old self).can_follow(address, old space, old census, old notes)
+    and not (old space).layout.owner(address).is_large
   claim if sound { @is_between_objects(space, census, notes) }
   claim @has_paid_for_work(space, old self, old space.words)
 
@@ -159,8 +158,7 @@ inline fn Marker.follow(
   for slot in address + 1..address + 1 + object.ref_count(space.words[address]) {
     invariant @has_paid_for_work(space, old self, old space.words)
     invariant if sound {
-      @is_noting(space, census, notes)
-        and @progress.unfollowed == Range { ..old @progress.unfollowed, start: slot }
+      @is_noting(space, census, notes) and @progress.is_at(old @progress, slot - address)
     }
 
     @follow_slot(slot, holder_rank, edit space, edit census, edit notes)
@@ -175,7 +173,17 @@ fn Marker.follow_large(
   edit census: Census,
   edit notes: Notes,
 ) {
+  spec sound = (old self).can_follow(address, old space, old census, old notes)
+    and (old space).layout.owner(address).is_large
+  claim if sound { @is_between_objects(space, census, notes) }
+  claim @has_paid_for_work(space, old self, old space.words)
+
   for offset in 1..1 + space.ref_count(address) {
+    invariant @has_paid_for_work(space, old self, old space.words)
+    invariant if sound {
+      @is_noting(space, census, notes) and @progress.is_at(old @progress, offset)
+    }
+
     slot = space.address_in(address, offset)
     @follow_slot(slot, settled, edit space, edit census, edit notes)
   }
@@ -189,7 +197,16 @@ inline fn Marker.follow_slot(
   edit census: Census,
   edit notes: Notes,
 ) {
+  spec began = old @progress
   spec sound = (old self).is_noting(old space, old census, old notes)
+    and not began.unfollowed.is_empty()
+    and (old space).layout.has_word_at(began.holder, began.unfollowed.start, slot)
+    and holder_rank == rank_of(old census.ranks, (old space).layout.block_of(slot))
+  claim if sound {
+    @is_noting(space, census, notes) and @progress.is_at(began, began.unfollowed.start + 1)
+  }
+
+  claim @has_paid_for_work(space, old self, old space.words)
 
   target = space.words[slot]
   prove if sound {
@@ -349,7 +366,10 @@ fn Marker.resume_block(edit self, edit space: Space, edit census: Census, edit n
     }
 
     // The size in a large object's header takes this past the end of its block.
-    proof if sound { next_is_object(space.layout, address) }
+    proof if sound and space.layout.is_small_object(address) {
+      next_is_object(space.layout, address)
+    }
+
     address += object.size(header)
     @unsearched = proof_only(Range { start: address, end })
   }

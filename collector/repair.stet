@@ -10,6 +10,7 @@ part proofs/repair, proofs/repair_by_notes
 
 import ./census { Census, rank_of, settled }
 import ./copying { Outset }
+import ./directory { Directory }
 import ./layout { Layout, next_is_object, turn_at, word_at }
 import ./notes { Notes }
 import ./object { marked, null }
@@ -94,6 +95,10 @@ pub fn by_rescan(
   notes.restart(census.tallies().size)
   proof if sound { rescan_begins(plan, space, notes, census, window) }
   for place in 0..space.directory.count {
+    invariant if sound {
+      plan.has_scanned(space.words, notes, plan.piece_turn(place), [])
+    }
+
     scan_piece(edit space, edit notes, census, window, place, plan)
   }
 
@@ -158,6 +163,7 @@ fn scan_block(
   plan: ProofOnly<Plan>,
 ) {
   spec sound = plan.can_scan(old space, census, window, block)
+    and not plan.stage.layout.is_large(block)
     and offset <= 1 << 15
     and is_boundary(plan.stage.layout, block, plan.stage.layout.start_of(block) + offset)
     and plan.has_scanned(old space.words, old notes, plan.first_turn_in(block) + offset, [])
@@ -222,13 +228,37 @@ fn scan_piece(
   place: Int,
   plan: ProofOnly<Plan>,
 ) {
+  spec first = plan.piece_turn(place)
+  spec last = plan.piece_turn(place + 1)
+  spec sound = plan.is_for(old space, census, window)
+    and plan.has_scanned(old space.words, old notes, first, [])
+  claim if sound { plan.has_scanned(space.words, notes, last, []) }
+
   (start, end) = space.slots_in_piece(place)
+  spec block = plan.directory.piece(place).block
+  proof if sound {
+    piece_has_turns(plan, space, census, window, place)
+    scan_skips(plan, space.words, notes, [], first, plan.turn_in(block, start))
+  }
+
   var batch = Batch {}
   for slot in start..end {
+    invariant if sound {
+      plan.has_scanned(space.words, notes, plan.turn_in(block, slot), batch.waiting())
+    }
+
     scan_slot(edit space, edit notes, edit batch, census, window, slot, settled, plan)
   }
 
+  proof if sound {
+    scan_skips(plan, space.words, notes, batch.waiting(), plan.turn_in(block, end), last)
+  }
+
+  spec unflushed = space.words
   redirect(edit space.words, batch.waiting())
+  proof if sound {
+    batch_is_repaired(plan, unflushed, space.words, last, batch.waiting())
+  }
 }
 
 inline fn scan_slot(

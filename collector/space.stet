@@ -1,12 +1,15 @@
 // The simulated memory, which is cut into blocks of one size. Objects are packed into one block
 // after another, and never span two, unless they're larger than a block.
 
-part large
+part large, proofs/large
 
 import ./budget { Budget, word_bytes }
-import ./directory { Directory, Dropping, Entry, Piece }
+import ./directory { Directory, Dropping, Entry, Piece, piece_is_listed }
 import ./image { Image }
-import ./layout { Layout, Object, Shift, block_at, start_at, turn_at, word_at, words_per_block }
+import ./layout {
+  Block, Layout, Object, Portion, Shift, blocks_for, blocks_have_one_size, no_object, no_portion,
+  offset_in_portion, offsets_are_in_object, block_at, start_at, turn_at, word_at, words_per_block,
+}
 import ./object { marked, null }
 import ./packing { Left, after_object }
 
@@ -47,11 +50,14 @@ pub type Space {
   claim @top <= @end
   claim @layout.shift == @block_shift and @block_words == words_per_block(@block_shift)
 
-// The tables of blocks agree with the layout, so the free blocks are just those with no objects.
 pub spec fn Space.is_valid(self) -> Bool {
+  @layout.is_valid() and @has_tables() and @directory.lists(@layout.shift, @layout.portions)
+}
+
+// The tables of blocks agree with the layout, so the free blocks are just those with no objects.
+spec fn Space.has_tables(self) -> Bool {
   count = @layout.blocks.size
-  @layout.is_valid()
-    and @words.size == @layout.size()
+  @words.size == @layout.size()
     and @used_words.size == count
     and @filled.size <= null
     and @filled_count <= @filled.size
@@ -254,7 +260,7 @@ pub inline fn Space.move_object(edit self, from: Int, header: u32) {
   proved require @can_place(object.size(header))
   claim @left() == after_object((old self).left(), object.size(header), @block_words)
   claim if (old self).is_valid()
-      and (old @layout).is_object(from)
+      and (old @layout).is_small_object(from)
       and (old @layout).owner(from).has_header(header) {
     @has_moved(old self, from, header)
   }
@@ -296,6 +302,7 @@ pub fn Space.release(edit self, block: u32) {
   require @used_words[block] > 0
   claim @layout == (old @layout).without_block(block)
   claim if (old self).is_valid() and (old @layout).is_handed_over(block) { @is_valid() }
+  claim if (old self).has_tables() and (old @layout).block(block).index < 0 { @has_tables() }
 
   @used_words[block] = 0
   @free[@free_count] = block

@@ -1,7 +1,9 @@
 // A heap partway through its evacuation, and what holds of it then. None of this is built.
 
-import ./census { Census, needs_note, rank_of, settled }
-import ./image { Image, closed_set_has_all_reached, roots_are_reached, target_is_reached }
+import ./census { Census, counts_are_kept, needs_note, rank_of, settled }
+import ./image {
+  Image, closed_set_has_all_reached, keeps_reachable_large, roots_are_reached, target_is_reached,
+}
 import ./layout { Layout, word_at }
 import ./marker { is_marked }
 import ./notes { Notes }
@@ -41,7 +43,8 @@ pub spec fn Stage.has_passed(self, address: Int) -> Bool {
   rank != settled and (rank < @next_rank or (rank == @next_rank and address < @next_address))
 }
 
-// A live object is a copy, or is marked and waiting to be copied.
+// A live object is a copy, is a large one that the sweep kept, or is marked and waiting to be
+// copied.
 pub spec fn Stage.is_live(self, address: Int) -> Bool {
   @layout.is_object(address)
     and not @has_passed(address)
@@ -74,6 +77,7 @@ pub spec fn Stage.leads_to(self, now: Int, was: Int) -> Bool {
 pub spec fn Stage.is_intact(self) -> Bool {
   @layout.is_valid()
     and @words.size == @layout.size()
+    and keeps_reachable_large(@layout.portions, @original)
     and @has_headers()
     and @has_contents()
     and @has_roots()
@@ -93,7 +97,9 @@ pub spec fn Stage.has_headers(self) -> Bool {
           or (@original.reaches(origin)
             and was.address == origin
             and now.size == was.size
-            and now.ref_count == was.ref_count))
+            and now.ref_count == was.ref_count
+            and now.is_large == was.is_large
+            and (not now.is_large or origin == at)))
     }
   }
 }
@@ -150,17 +156,35 @@ pub spec fn Stage.is_steady(self, notes: Notes) -> Bool {
   @is_intact() and @is_repaired() and @is_noted(notes)
 }
 
-pub proof fn marked_heap_is_steady(space: Space, census: Census, notes: Notes) {
-  require is_marked(space, census, notes)
+pub proof fn swept_heap_is_steady(unswept: Space, space: Space, census: Census, notes: Notes) {
+  require is_marked(unswept, census, notes),
+    space.has_swept(unswept),
+    space.original == unswept.original
   claim Stage.of(space, census, space.original.roots, 0).is_steady(notes)
+  claim census.has_ranked(space.layout) and census.has_counted(space.layout, space.words, 0)
 
   (stage, original) = (Stage.of(space, census, space.original.roots, 0), space.original)
+  prove every at in 0..space.layout.size() {
+    stage.is_live(at) == (original.layout.is_object(at) and original.reaches(at))
+  }
+
+  prove every at in 0..space.layout.size() {
+    stage.is_live_slot(at)
+      == (original.layout.is_slot(at) and original.reaches(original.layout.owner(at).address))
+  }
+
   roots_are_reached(original)
   prove every slot in 0..space.layout.size() {
     if stage.is_live_slot(slot) and stage.word(slot) != null { stage.is_live(stage.word(slot)) }
   } by {
     target_is_reached(original, slot)
   }
+
+  prove keeps_reachable_large(space.layout.portions, original)
+  prove stage.has_headers()
+  prove stage.has_contents()
+  prove stage.is_noted(notes)
+  counts_are_kept(census, unswept.layout, unswept.words, census, space.layout, space.words, 0, 0)
 }
 
 pub proof fn repaired_heap_has_graph(stage: Stage) {

@@ -29,6 +29,7 @@ proof fn nothing_is_counted(space: Space, census: Census) {
 proof fn survivors_are_counted(stage: Stage, census: Census) {
   require stage.is_intact(),
     stage.ranks == census.ranks,
+    census.has_ranked(stage.layout),
     census.has_counted(stage.layout, stage.words, 0)
   claim every at in 0..stage.layout.size() {
     if stage.is_live(at) and stage.rank(at) != settled {

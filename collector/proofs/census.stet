@@ -54,9 +54,9 @@ pub spec fn Census.has_counted(self, layout: Layout, words: [u32], first: Int) -
     }
 }
 
-// The size of the object at this address if there's one and it's marked, and otherwise 0.
+// The size of the small object at this address if there's one and it's marked, and otherwise 0.
 pub spec fn marked_size(layout: Layout, words: [u32], address: Int) -> Int {
-  if layout.is_object(address) and object.has(word_at(words, address), marked) {
+  if layout.is_small_object(address) and object.has(word_at(words, address), marked) {
     layout.owner(address).size
   } else {
     0
@@ -184,7 +184,7 @@ pub proof fn counts_are_kept(
   require before.has_counted(was, was_words, first),
     first <= next,
     now.is_valid(),
-    now.has_shape_of(was),
+    now.has_size_of(was),
     after.has_tallies_of(before)
   require every block, rank in after.ranks {
     if next <= rank < settled {

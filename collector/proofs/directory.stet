@@ -78,6 +78,62 @@ spec fn Directory.has_no_gaps(self, shift: Shift, portions: [Portion], end: Int)
   }
 }
 
+pub spec fn Directory.has_added(
+  self,
+  before: Directory,
+  piece: Piece,
+  ref_count: Int,
+  payload_words: Int,
+) -> Bool {
+  @count == before.count + 1
+    and @count <= @list.size
+    and @list.size == before.list.size
+    and @entries.size == before.entries.size
+    and (every place in 0..@count {
+      @piece(place) == if place == before.count { piece } else { before.piece(place) }
+    })
+    and every head in 0..@entries.size {
+      entry = @entry(head)
+      if head == piece.block == piece.head {
+        entry.first == before.count
+          and entry.ref_count == ref_count
+          and entry.payload_words == payload_words
+      } else {
+        entry == before.entry(head)
+      }
+    }
+}
+
+pub proof fn piece_is_listed(
+  was: Directory,
+  now: Directory,
+  before: Layout,
+  after: Layout,
+  piece: Piece,
+) {
+  spec portion = after.portion(piece.block)
+  spec owner = portion.owner
+
+  require was.lists_all_but(before.shift, before.portions, piece.head), after.has_size_of(before)
+  require now.has_added(was, piece, owner.ref_count, owner.size - 1 - owner.ref_count)
+  require every block in 0..after.portions.size {
+    block == piece.block or after.portion(block) == before.portion(block)
+  }
+
+  require owner.is_large,
+    not before.is_large(piece.block),
+    piece.head == after.block_of(owner.address)
+  require 0 <= portion.number < blocks_for(after.shift, owner.size)
+  require if portion.number == 0 {
+    piece.block == piece.head
+  } else {
+    before.portion(piece.head) == Portion { owner, number: 0 }
+      and was.place_of(before.shift, portion) == was.count
+  }
+
+  claim now.lists_all_but(after.shift, after.portions, piece.head)
+}
+
 // The blocks of the large objects, before and after some of them were released.
 pub spec data Dropping { shift: Shift, before: List<Portion>, after: List<Portion> }
 

@@ -11,14 +11,16 @@ spec fn Range.is_empty(self) -> Bool { @start >= @end }
 // How far a marking has got, with a flag for each slot that it has followed.
 spec data Progress {
   followed: List<Bool> = [],
-  // What's left of the slots that `follow` is going through.
+  // The object that `follow` is going through, and the offsets of the slots that are left.
+  holder: Int = 0,
   unfollowed: Range = Range {},
 }
 
 spec fn Progress.following(self, holder: Object) -> Progress {
   Progress {
     ..self,
-    unfollowed: Range { start: holder.address + 1, end: holder.address + 1 + holder.ref_count },
+    holder: holder.address,
+    unfollowed: Range { start: 1, end: 1 + holder.ref_count },
   }
 }
 
@@ -29,8 +31,20 @@ spec fn Progress.past(self, slot: Int) -> Progress {
     } else {
       @followed
     },
-    unfollowed: Range { ..@unfollowed, start: slot + 1 },
+    holder: @holder,
+    unfollowed: Range { ..@unfollowed, start: @unfollowed.start + 1 },
   }
+}
+
+spec fn Progress.is_at(self, began: Progress, offset: Int) -> Bool {
+  @holder == began.holder and @unfollowed == Range { ..began.unfollowed, start: offset }
+}
+
+// `follow` can begin on the object at this address.
+spec fn Marker.can_follow(self, address: Int, space: Space, census: Census, notes: Notes) -> Bool {
+  @is_noting(space, census, notes)
+    and space.layout.is_object(address)
+    and @progress == @progress.following(space.layout.owner(address))
 }
 
 spec fn Marker.is_marking(self, space: Space, census: Census) -> Bool {
@@ -88,7 +102,7 @@ spec fn is_sound_queue(queued: [u32], layout: Layout, original: Image) -> Bool {
 spec fn is_sound_stack(stacked: [u32], layout: Layout, words: [u32]) -> Bool {
   opaque
   stacked.all_distinct(address => address) and every address in stacked {
-    layout.is_object(address)
+    layout.is_small_object(address)
       and has_flag(words, address, marked)
       and not has_flag(words, address, deferred)
   }
@@ -132,7 +146,10 @@ spec fn are_those_followed(
   opaque
   progress.followed.size == layout.size() and every slot, is_followed in progress.followed {
     is_due = layout.is_slot(slot) and is_visited(layout.owner(slot).address, stacked, words)
-    if progress.unfollowed.has(slot) { is_due and not is_followed } else { is_followed == is_due }
+    is_ahead = layout.owner(slot).address == progress.holder
+      and layout.is_used(slot)
+      and progress.unfollowed.has(layout.offset(slot))
+    if is_ahead { is_due and not is_followed } else { is_followed == is_due }
   }
 }
 

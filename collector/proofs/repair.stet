@@ -3,7 +3,7 @@
 part of repair
 
 // The heap as a window's copying left it, and whether the scan goes on past the copies.
-pub spec data Plan { stage: Stage, rescans: Bool }
+pub spec data Plan { stage: Stage, directory: Directory, rescans: Bool }
 
 pub spec fn Plan.is_for(self, space: Space, census: Census, window: Window) -> Bool {
   space.is_valid()
@@ -11,17 +11,24 @@ pub spec fn Plan.is_for(self, space: Space, census: Census, window: Window) -> B
     and window.end <= census.size()
     and @stage.is_intact()
     and @stage.layout == space.layout
+    and @directory == space.directory
     and @stage.ranks == census.ranks
     and @stage.next_rank == window.end
     and @stage.next_address == 0
 }
 
-// A scan takes the copies in the order that they were made, and then the waiting blocks by rank.
+// A scan takes the large objects' blocks as the directory lists them, then the copies in the order
+// that they were made, and then the waiting blocks by rank.
+spec fn Plan.piece_turn(self, place: Int) -> Int { turn_at(place - @directory.count, 0) }
+
 spec fn waiting_turn(rank: Int) -> Int { turn_at((1 << 56) + rank, 0) }
 
 spec fn Plan.first_turn_in(self, block: Int) -> Int {
   rank = rank_of(@stage.ranks, block)
-  if rank == settled { turn_at(@stage.layout.block(block).index, 0) } else { waiting_turn(rank) }
+  layout = @stage.layout
+  if rank != settled { return waiting_turn(rank) }
+  if not layout.is_large(block) { return turn_at(layout.block(block).index, 0) }
+  @piece_turn(min(@directory.place_of(layout.shift, layout.portion(block)), @directory.count - 1))
 }
 
 spec fn Plan.turn_in(self, block: Int, address: Int) -> Int {
@@ -111,10 +118,11 @@ spec fn can_scan_from(layout: Layout, from: Position) -> Bool {
 proof fn rescan_begins(plan: Plan, space: Space, notes: Notes, census: Census, window: Window) {
   require plan.is_for(space, census, window), plan.rescans, plan.stage.words == space.words
   require every rank in 0..notes.horizon { notes.slots(rank).is_empty() }
-  claim plan.has_scanned(space.words, notes, 0, []) and can_scan_from(space.layout, Position {})
+  claim plan.has_scanned(space.words, notes, plan.piece_turn(0), [])
+    and can_scan_from(space.layout, Position {})
 
   prove every slot: u32 {
-    if plan.stage.is_live_slot(slot) { plan.is_unscanned(slot, 0) }
+    if plan.stage.is_live_slot(slot) { plan.is_unscanned(slot, plan.piece_turn(0)) }
   }
 }
 
@@ -127,6 +135,24 @@ proof fn scan_skips(plan: Plan, words: [u32], notes: Notes, batch: [u32], from: 
   }
 
   claim plan.has_scanned(words, notes, to, batch)
+}
+
+// A piece's turns are those of its block's words, and of no others.
+proof fn piece_has_turns(plan: Plan, space: Space, census: Census, window: Window, place: Int) {
+  spec block = plan.directory.piece(place).block
+
+  require plan.is_for(space, census, window), 0 <= place < plan.directory.count
+
+  claim space.layout.is_large(block) and plan.can_scan(space, census, window, block)
+  claim rank_of(census.ranks, block) == settled
+    and plan.first_turn_in(block) == plan.piece_turn(place)
+  claim every slot: u32 {
+    turn = plan.turn_in(space.layout.block_of(slot), slot)
+    if space.layout.is_used(slot) {
+      (plan.piece_turn(place) <= turn < plan.piece_turn(place + 1))
+        == (space.layout.block_of(slot) == block)
+    }
+  }
 }
 
 // A step of the scan passes this slot and no other.
@@ -156,6 +182,7 @@ proof fn scan_passes_header(
   spec holder = space.layout.owner(address)
 
   require plan.can_scan(space, census, window, block),
+    not space.layout.is_large(block),
     is_boundary(space.layout, block, address),
     address < space.layout.end_of(block)
   require plan.has_scanned(space.words, notes, plan.turn_in(block, address), batch)
@@ -193,7 +220,7 @@ proof fn scan_passes_rest(
   spec block = space.layout.block_of(address)
   spec holder = space.layout.owner(address)
 
-  require plan.can_scan(space, census, window, block), space.layout.is_object(address)
+  require plan.can_scan(space, census, window, block), space.layout.is_small_object(address)
   require scanned == address + 1 + if plan.stage.is_live(address) { holder.ref_count } else { 0 }
   require plan.has_scanned(space.words, notes, plan.turn_in(block, scanned), batch)
 
@@ -256,6 +283,19 @@ proof fn batch_is_repaired(plan: Plan, before: [u32], after: [u32], turn: Int, b
   claim plan.has_scanned_words(after, turn, [])
 
   stale_targets_are_forwarded(plan.stage)
+
+  // No forwarding address is in the batch, since a header isn't a slot.
+  prove every at: u32 {
+    if batch.count_of(at) > 0 {
+      target = plan.stage.word(at)
+      batch.count_of(at) == 1
+        and plan.stage.is_live_slot(at)
+        and word_at(before, at) == target
+        and not plan.stage.layout.is_slot(target)
+        and batch.count_of(target) == 0
+        and word_at(before, target) == plan.stage.word(target)
+    }
+  }
 }
 
 pub spec fn Plan.has_repaired_roots(self, repaired: [u32]) -> Bool {

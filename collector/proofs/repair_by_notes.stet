@@ -58,7 +58,11 @@ pub proof fn notes_outlast_copying(
   window: Window,
   first_copy: Position,
 ) {
-  spec plan = Plan { stage: outset.stage_at(space, window.end, 0), rescans: false }
+  spec plan = Plan {
+    stage: outset.stage_at(space, window.end, 0),
+    directory: space.directory,
+    rescans: false,
+  }
 
   require outset.has_reached(space, window.end, 0), outset.stage.is_steady(notes)
   require outset.stage.next_rank == window.start, window.end <= min(notes.horizon, settled)
@@ -117,6 +121,24 @@ proof fn chunk_is_repaired(
   prove every slot: u32 {
     before.slots.count_of(slot) + notes.count(rank, slot) == before.notes.count(rank, slot)
   }
+
+  prove every slot: u32 {
+    before.slots.count_of(slot) == 0 or plan.stage.layout.is_slot(slot)
+  }
+
+  prove every at: u32 {
+    if plan.stage.is_live_slot(at) and before.slots.count_of(at) > 0 {
+      target = plan.stage.word(at)
+      before.slots.count_of(at) == 1
+        and plan.relies_on_note(at, turn)
+        and plan.stage.rank(target) == rank
+        and word_at(before.words, at) == target
+        and before.slots.count_of(target) == 0
+        and word_at(before.words, target) == plan.stage.word(target)
+    }
+  }
+
+  prove plan.has_drained_words(words, notes, turn)
 }
 
 proof fn draining_ends(plan: Plan, words: [u32], notes: Notes, turn: Int) {
