@@ -13,14 +13,14 @@ import ./collector/census {
 }
 import ./collector/copying { Outset, copy_window }
 import ./collector/image { Image, blank_object_is_sound }
-import ./collector/layout { Object }
+import ./collector/layout { Object, offset_in_portion }
 import ./collector/marker { Marker, is_collecting }
 import ./collector/notes { Notes }
 import ./collector/object { null }
 import ./collector/packing { after_object }
 import ./collector/release
 import ./collector/repair { Plan }
-import ./collector/space { Space }
+import ./collector/space { Space, word_is_located }
 import ./collector/stage {
   Stage, evacuated_heap_is_sound, repaired_heap_has_graph, swept_heap_is_steady,
 }
@@ -392,6 +392,27 @@ pub proof fn stretch_is_part_of_payload(heap: Heap, holder: Ref, index: Size) {
     words.size == size > 0 and every i, word in words {
       heap.payload_at(holder, index + i) == start + i and word == heap.image().word(start + i)
     }
+  }
+}
+
+// A stretch has none of any object's header or references.
+pub proof fn stretch_is_only_payload(heap: Heap, holder: Ref, index: Size) {
+  spec layout = heap.space.layout
+  spec owner = layout.owner(holder.address)
+  spec start = heap.payload_at(holder, index)
+
+  require heap.is_sound(), heap.gave_out(holder)
+
+  claim if holder.epoch == heap.epoch and 1 + owner.ref_count + index < owner.size {
+    every at in start..start + owner.size - 1 - owner.ref_count - index {
+      if layout.block_of(at) == layout.block_of(start) {
+        layout.owner(at) == owner and not layout.is_object(at) and not layout.is_slot(at)
+      }
+    }
+  }
+
+  if holder.epoch == heap.epoch and 1 + owner.ref_count + index < owner.size {
+    word_is_located(heap.space, holder.address, 1 + owner.ref_count + index)
   }
 }
 

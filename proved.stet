@@ -1,6 +1,6 @@
 // Claims that are about more than one call of the package.
 
-import ./markcopy { Heap, Ref }
+import ./markcopy { Heap, Ref, stretch_is_only_payload }
 
 // Nothing that's written to a payload can damage a header or a reference.
 pub fn write_payload(edit heap: Heap, holder: Ref, words: [u32]) {
@@ -14,6 +14,10 @@ pub fn write_payload(edit heap: Heap, holder: Ref, words: [u32]) {
 pub fn write_stretch(edit heap: Heap, holder: Ref, index: Size, words: [u32]) {
   claim if (old heap).is_sound() and (old heap).gave_out(holder) { heap.is_sound() }
   claim every ref: Ref { heap.gave_out(ref) == (old heap).gave_out(ref) }
+
+  proof if heap.is_sound() and heap.gave_out(holder) {
+    stretch_is_only_payload(heap, holder, index)
+  }
 
   heap.stretch(holder, index).copy_from(words)
 }

@@ -321,4 +321,14 @@ pub proof fn repaired_heap_is_steady(plan: Plan, now: Stage, notes: Notes) {
   prove every at in 0..now.layout.size() { now.has_content_at(at) } by {
     prove was.has_content_at(at)
   }
+
+  prove every at in 0..now.layout.size() { now.is_live_slot(at) == was.is_live_slot(at) }
+  prove every slot: u32 {
+    if was.is_live_slot(slot) { not plan.is_unscanned(slot, waiting_turn(settled)) }
+  }
+
+  prove now.has_headers()
+  prove now.has_roots()
+  prove now.is_repaired()
+  prove now.is_noted(notes)
 }
