@@ -14,8 +14,6 @@ pub data Piece { block: u32 = 0, head: u32 = 0 }
 // Where an object's pieces begin in the list, and the counts that are too large for its header.
 pub data Entry { first: u32 = 0, ref_count: u32 = 0, payload_words: u32 = 0 }
 
-pub fn Entry.size(self) -> Int { 1 + Int(@ref_count) + @payload_words }
-
 pub type Directory {
   // The first `count` are in use, with the oldest object's first.
   list: List<Piece>,

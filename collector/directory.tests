@@ -11,7 +11,8 @@ test "an object's blocks are found in order, wherever they lie" {
   directory.add_object([3, 0, 4], 1)
   directory.add_object([2, 1], 20)
   expect directory.blocks(3, 3) == [3, 0, 4] and directory.blocks(2, 2) == [2, 1]
-  expect directory.entries[3].size() == 9 and directory.entries[2].size() == 28
+  expect directory.entries[2] == Entry { first: 3, ref_count: 20, payload_words: 7 }
+  expect directory.entries[3] == Entry { first: 0, ref_count: 1, payload_words: 7 }
 }
 
 test "the room that a dropped object had in the list is used again" {
