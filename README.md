@@ -53,27 +53,64 @@ fn main() {
 root, and read it again. A `Ref` from another heap panics too, as does an index that's out of range.
 Only `==` doesn't panic: an expired `Ref` is just unequal to every current one.
 
-**An object can't span two blocks,** so choose a `block_bytes` that's many times your usual object. Those
-that are just over half a block, such as 16 KiB of payload in the default one, leave half of it empty.
+**The ends of blocks may go unused,** so choose a `block_bytes` that's many times your usual object. One
+that fits in a block never spans two, so those that are just over half a block, such as 16 KiB of payload
+in the default one, leave half of it empty. One that's just over a whole block wastes nearly as much.
+
+**A small reserve, notes or mark stack can make a collection very slow.** Each time one of them fills
+up, it may cost a walk through the heap. The defaults grow with the limit.
 
 | Call | What it does |
 |-|-|
 | `Heap.new(limit_bytes, options)` | Takes all the memory that the heap will ever use. The limit can be up to 16 GiB, since a reference has 32 bits. |
-| `allocate(ref_count, payload_words)` | Makes a blank object, of 4 bytes for each of those and 4 for a header. It fails with `:full` or `:larger_than_block`. |
+| `allocate(ref_count, payload_words)` | Makes a blank object, of 4 bytes for each of those and 4 for a header. It fails with `:full`, or with `:larger_than_heap` if even an empty heap couldn't hold it, so that collecting won't help. |
 | `root(i)`, `set_root(i, target)` | Read and write a root. |
 | `ref(holder, i)`, `set_ref(holder, i, target)`, `ref_count(holder)` | Read, write and count an object's references. |
-| `payload(holder)` | The object's other words, which you can change in place. |
+| `payload(holder)` | The object's other words, which you can change in place. It panics for a large object. |
+| `word(holder, i)`, `set_word(holder, i, value)`, `payload_words(holder)` | Read, write and count the words of any object's payload, in constant time. |
+| `stretch(holder, i)` | Any object's payload, from `i` to the end of that word's block or of the payload. You can change it in place. |
 | `collect()` | Returns a report of `passes`, `rescans`, `live_bytes`, `freed_blocks` and `peak_bytes`. The peak includes the notes and tables. |
 | `collect_watching(after_pass)` | Does the same, and lets you read the heap after each pass. |
 | `budget`, `free_blocks()`, `block_of(ref)`, `used_bytes_in(block)` | Show where the memory goes. |
 
 | Option | Default | |
 |-|-|-|
-| `block_bytes` | 32 KiB | A power of two from 16 bytes to 128 KiB. No object can be larger. Each block also takes 40 bytes of tables. |
+| `block_bytes` | 32 KiB | A power of two from 16 bytes to 128 KiB. Each block also takes 60 bytes of tables. |
 | `reserve_bytes` | 2% of the limit | At least one block is kept. Less means more passes. |
 | `notes_bytes` | 2% of the limit | Less means more rescans. With 0, every pass may need one. |
 | `root_count` | 256 | Each pass reads all of the roots. |
 | `mark_stack_size` | what fits in 0.5% of the limit, but at least 1024 | Each entry takes 4 bytes. An overflow may cost a walk through the heap, so a small stack in a large heap can be very slow. |
+
+## Large objects
+An object that's larger than a block takes its size rounded up to whole blocks, and shares them with
+nothing. Any free blocks beyond the reserve will do, however scattered. It's never copied, so it needs no
+reserve, and a dead one's blocks are released straight after marking. Its references work as usual, but
+its payload isn't in one piece, so use it by the word or by the stretch.
+
+```stet
+import local/markcopy { Heap }
+
+fn main() {
+  var heap = Heap.new(limit_bytes: 16 << 20)
+  picture = heap.allocate(ref_count: 0, payload_words: 1024 * 1024)
+  heap.set_root(0, picture)
+
+  // Paint it white, a stretch at a time, and then one pixel red.
+  var done = 0
+  while done < heap.payload_words(picture) {
+    edit pixels = heap.stretch(picture, done)
+    pixels.fill(0xffffff)
+    done += pixels.size
+  }
+
+  heap.set_word(picture, 512 * 1024 + 512, 0xff0000)
+
+  // It doesn't move, but its Ref expires like any other.
+  _ = heap.collect()
+  kept = heap.root(0) else panic("the root is set")
+  Console.print(heap.word(kept, 512 * 1024 + 512).hex(6))
+}
+```
 
 ## Speed
 `stet build bench/main.stet -o tmp/bench && tmp/bench 256` collects full heaps of 256 MiB, each with
@@ -89,10 +126,11 @@ that are just over half a block, such as 16 KiB of payload in the default one, l
 | dense | 100% | any 8 older objects | 48 | 19 | 6.5 s |
 
 Each rescan reads every live object, so a heap that's nearly all references can take longer still. A
-larger `notes_bytes` means fewer rescans.
+larger `notes_bytes` means fewer rescans. One large object that refers to 8 million shuffled items takes
+0.8 s, and the same items in 1,000 pieces take 0.7 s.
 
 ## What's proved
-These hold for every heap, whatever is in it:
+These hold for every heap, whatever is in it, large objects included:
 - **A collection never runs out of room.** A window's survivors fit, whatever their sizes, and copying
   never asks for a block that isn't free. No window is empty. Each pass gives back at least as many
   blocks as it took, so the whole reserve is free after each pass and each call.
@@ -100,9 +138,11 @@ These hold for every heap, whatever is in it:
 - **The budget is within the limit,** and so is every peak that's reported. The blocks and the notes are
   just as large as the budget says. It follows your options, and the default reserve, notes and mark
   stack grow with the heap.
-- **`allocate` fails just when the object doesn't fit,** and then changes nothing.
-- **A heap never grows.** `allocate`, `collect`, and reading or writing a reference or a root take no
-  memory from the host.
+- **`allocate` fails just when the object doesn't fit,** and then changes nothing. A large one is made
+  just when enough blocks are free beyond the reserve, wherever they lie, and takes no more than it needs.
+  It's `:larger_than_heap` just when all the blocks beyond the reserve couldn't hold it.
+- **A heap never grows.** `allocate`, `collect`, and reading or writing a reference, a root or a word take
+  no memory from the host.
 - **The report's `passes` is the number that were made,** and every pass expires the `Ref`s from before it.
   Only a collection expires them.
 
@@ -112,11 +152,17 @@ to be sound, and every call to keep it so, as long as it's given that heap's own
 - **Nothing that you can reach is lost or changed.** After each pass and at the end, the roots reach the
   same graph, with the same payloads, and no object has been doubled. That's so whether the references
   were repaired from notes or by a rescan, and however often the mark stack overflowed.
+- **A large object that you can reach stays in its blocks,** with the same word at each index, and with
+  references that lead to the same objects. That too is so after each pass.
 - **All garbage is freed.** Each object that's left is a different one of those that were reachable,
-  and every block that has no objects is free to be used again.
-- **Marking's counts are right, and a pass copies just what was counted.**
-- **`allocate`, `set_root` and `set_ref` change just what they say,** and writing a payload keeps the
-  heap sound. `set_ref` can't write outside an object's references.
+  and every block that has no objects is free to be used again. A dead large object loses all of its
+  blocks before the first pass.
+- **Marking's counts of the small objects are right, and a pass copies just what was counted.** A large
+  object is in no window.
+- **`allocate`, `set_root`, `set_ref` and `set_word` change just what they say,** and a new object is
+  blank. `set_ref` can't write outside an object's references, nor `set_word` outside its payload.
+- **`word` and `stretch` read the words that you asked for,** and a stretch ends with its block or the
+  payload. Writing a payload or a stretch keeps the heap sound.
 
 The proofs stop here:
 - They're about calls that return. That a collection never panics at an index or a sum is only tested.
@@ -128,16 +174,23 @@ folders named proofs/ hold the rest of the argument. `stet doc FILE --code` show
 
 ## What's only tested
 tests/model.tests runs random programs on a heap and on a plain graph, with reserves, notes and mark
-stacks down to the smallest. With markcopy.tests, it checks that:
+stacks down to the smallest, and with large objects or without. With markcopy.tests and tests/large.tests,
+it checks that:
 - the rest of the report is exact, and so is each pass's. That includes the true peak, even when the
-  notes overflow
+  notes overflow, and what large objects add to it and to the live bytes and the freed blocks
 - a pass rescans just when its window's notes were dropped
 - after each pass, notes that overflow leave the same words in the same places as ample ones
-- survivors are packed together, in the order that they were allocated in
+- small survivors are packed together, in the order that they were allocated in, and small objects go on
+  filling their block after a large one is made
+- there are no passes if only large objects survive
+- a large object's last block shows the remainder as used, and `payload` panics for a large object
 - `after_pass` is called once for each pass, with the heap and the report that the claims are about
 - `Heap.new` asks its host for no more than the budget, tables included
 
 test/long_array.stet checks that overflowing the default mark stack doesn't stall a heap of 64 MiB.
+test/large_objects.stet collects a picture of 200 MiB, and checks that one array of 8 million references
+takes at most twice as long as in pieces. That `word` takes constant time is neither proved nor tested:
+it's a few lookups, with no loop.
 
 ## What's checked at run time
 - A `Ref` that has expired, or is from another heap, panics before anything is changed. Each use of
