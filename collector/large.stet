@@ -7,7 +7,6 @@ pub fn Space.blocks_for(self, size: Int) -> Int {
   claim result == blocks_for(@layout.shift, size)
   claim (result - 1) * @block_words < size <= result * @block_words
 
-  proof blocks_have_one_size(@block_shift, block_at(@block_shift, size - 1))
   @block_of(size - 1) + 1
 }
 

@@ -44,11 +44,6 @@ pub proof fn start_is_in_block(shift: Shift, block: Int) {
 // How many blocks it takes to hold this many words.
 pub spec fn blocks_for(shift: Shift, size: Int) -> Int { block_at(shift, size - 1) + 1 }
 
-pub proof fn blocks_have_one_size(shift: Shift, block: Int) {
-  claim start_at(shift, block) == block * words_per_block(shift)
-  claim start_at(shift, block + 1) == start_at(shift, block) + words_per_block(shift)
-}
-
 pub spec data Object { address: Int, ref_count: Int, size: Int, is_large: Bool = false }
 
 // Where a small object ends.

@@ -156,7 +156,6 @@ inline fn Marker.follow(
 
   holder_rank = census.ranks[space.block_of(address)]
   for slot in address + 1..address + 1 + object.ref_count(space.words[address]) {
-    invariant @has_paid_for_work(space, old self, old space.words)
     invariant if sound {
       @is_noting(space, census, notes) and @progress.is_at(old @progress, slot - address)
     }
@@ -179,7 +178,6 @@ fn Marker.follow_large(
   claim @has_paid_for_work(space, old self, old space.words)
 
   for offset in 1..1 + space.ref_count(address) {
-    invariant @has_paid_for_work(space, old self, old space.words)
     invariant if sound {
       @is_noting(space, census, notes) and @progress.is_at(old @progress, offset)
     }

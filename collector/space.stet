@@ -7,8 +7,8 @@ import ./budget { Budget, word_bytes }
 import ./directory { Directory, Dropping, Entry, Piece, piece_is_listed }
 import ./image { Image }
 import ./layout {
-  Block, Layout, Object, Portion, Shift, blocks_for, blocks_have_one_size, no_object, no_portion,
-  offset_in_portion, offsets_are_in_object, block_at, start_at, turn_at, word_at, words_per_block,
+  Block, Layout, Object, Portion, Shift, blocks_for, no_object, no_portion, offset_in_portion,
+  offsets_are_in_object, block_at, start_at, turn_at, word_at, words_per_block,
 }
 import ./object { marked, null }
 import ./packing { Left, after_object }

@@ -23,11 +23,9 @@ pub proof fn word_is_located(space: Space, address: Int, offset: Int) {
   (layout, owner) = (space.layout, space.layout.owner(address))
   if owner.is_large {
     (head, number) = (layout.block_of(address), layout.block_of(offset))
-    prove layout.portion(head) == Portion { owner, number: 0 }
     prove 0 <= number < blocks_for(layout.shift, owner.size)
     block = space.directory.piece(space.directory.entry(head).first + number).block
     prove layout.portion(block) == Portion { owner, number }
-    prove layout.block_of(space.locate(address, offset)) == block
     prove layout.owner(space.locate(address, offset)) == owner
     prove every at in 0..layout.size() {
       if layout.owner(at) == owner {
