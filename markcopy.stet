@@ -6,7 +6,6 @@ pub module
 part collect, proofs/collect
 
 import clock
-import hint
 import ./collector/budget as budgets { word_bytes }
 import ./collector/census {
   Census, Tally, counts_are_kept, marked_words, settled, zero_means_unmarked,
@@ -234,7 +233,6 @@ pub fn Heap.allocate(edit self, ref_count: Size, payload_words: Size) -> Ref fai
 
   size = 1 + ref_count + payload_words
   if size > @space.block_words {
-    hint.cold_path()
     return Ref { address: @allocate_large(ref_count, payload_words), epoch: @epoch }
   }
 
@@ -248,11 +246,9 @@ pub fn Heap.allocate(edit self, ref_count: Size, payload_words: Size) -> Ref fai
   Ref { address, epoch: @epoch }
 }
 
-// This is kept out of line, so that it doesn't slow a caller's loop that makes small objects.
 fn Heap.allocate_large(edit self, ref_count: Size, payload_words: Size) -> u32 fails NoRoom {
   proved require 1 + ref_count + payload_words > @space.block_words
 
-  hint.no_inline()
   blocks = @space.blocks_for(1 + ref_count + payload_words)
   if blocks > @budget.block_count - @budget.reserve_blocks { fail :larger_than_heap }
   if blocks > @space.free_count - @budget.reserve_blocks { fail :full }
