@@ -1,7 +1,11 @@
 # Notes
 
 ## Open questions
-None.
+- **May the reserve be raised above the blocks that are free?** The ticket for `set_reserve` refuses only a
+  reserve that leaves no block for objects. But a raise that needs blocks with objects in them would break
+  rule 3, and rule 8 forbids collecting to make room. So that's refused too, as `:not_free`, and a runtime
+  that has used its reserve has to free enough before it can go back. The other way is to accept the
+  raise and weaken rule 3, so that the budget may show a reserve that isn't there yet.
 
 ## What must always hold
 1. A collection never loses or changes anything that I can still reach, and it frees all the rest.
@@ -14,6 +18,9 @@ None.
 6. The report gives the passes that were made and the true peak memory, notes included. The peak is
    what's in use at one instant.
 7. I can make a large object whenever enough blocks are free beyond the reserve, wherever they lie.
+8. Changing the reserve never collects, moves or changes an object, or expires a reference.
+9. Once the reserve is changed, allocating and collecting give the answers that they would in a heap
+   made with that reserve, with the same objects in the same places.
 
 ## Other rules
 - The limit counts the bytes that the heap asks its host for. The host's allocator may round each of
@@ -29,3 +36,5 @@ None.
   used, and the others show as full.
 - A stretch is never empty: asking for one at the payload's end panics, like any index out of range.
 - A `Ref` that `after_pass` reads expires at the next pass.
+- A reserve that leaves no block for objects is refused as `:too_large`, even if it also isn't free,
+  since collecting won't help.
