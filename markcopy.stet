@@ -30,6 +30,7 @@ pub type BlockBytes = budgets.BlockBytes
 pub type Options = budgets.Options
 pub type Budget = budgets.Budget
 pub type BadLimit = budgets.BadLimit
+pub type BadReserve = budgets.BadReserve
 
 // Refers to an object until the next collection, which moves it. Using the Ref after that panics,
 // so keep what you need in a root, and read it again. Using it with another heap panics too.
@@ -54,8 +55,8 @@ pub unique type Heap {
   claim @space.words.size * word_bytes == @budget.block_count * @budget.block_bytes
   claim @space.block_words * word_bytes == @budget.block_bytes
   claim @notes.pool_bytes() == @budget.notes_bytes
-  // The budget is fixed, and only a collection expires a Ref.
-  claim every pub method except [payload, stretch] { @budget == old @budget }
+  // Only `set_reserve` changes the budget, and only a collection expires a Ref.
+  claim every pub method except [payload, stretch, set_reserve] { @budget == old @budget }
   claim every pub method except [payload, stretch, collect, collect_watching] {
     @epoch == old @epoch
   }
@@ -194,6 +195,24 @@ pub fn Heap.new(limit_bytes: Int, options: Options = Options {}) -> Heap fails B
 // It's random, so that the test for an expired Ref also refuses another heap's, but for one chance
 // in 2^62. `Random.below` won't do, since it repeats itself in a generated test.
 fn first_epoch() -> Int { clock.random_id(1 << 62) }
+
+// Sets the memory that's kept empty to copy into, which is rounded as `Options.reserve_bytes` is.
+// This never collects, so a larger reserve has to be free already. If it isn't, collect and try
+// again.
+pub fn Heap.set_reserve(edit self, reserve_bytes: Size) fails BadReserve {
+  // Nothing changes but the reserve, and a refusal doesn't change that.
+  spec blocks = max(1, reserve_bytes / (old @budget).block_bytes)
+  claim if succeeds {
+    @budget.reserve_blocks == blocks and @budget.differs_only_in_reserve(old @budget)
+  }
+
+  claim identical(self, Heap { ..old self, budget: @budget })
+  claim if fails { identical(self, old self) }
+
+  budget = @budget.with_reserve(reserve_bytes)
+  if budget.reserve_blocks > @space.free_count { fail :not_free }
+  @budget = budget
+}
 
 // Makes an object whose references are none and whose payload is zeros. It takes 4 bytes for each
 // of those, and 4 for a header. This never collects, so if the heap is full, collect and try again.

@@ -63,6 +63,17 @@ BadLimit is Shown {
   }
 }
 
+pub type BadReserve = too_large | not_free
+
+BadReserve is Shown {
+  fn text(self) -> Text {
+    match self {
+      :too_large => "the reserve would leave no block for objects"
+      :not_free => "the reserve is more than the blocks that are free"
+    }
+  }
+}
+
 // Sets the bookkeeping aside, and makes as many blocks as the rest of the limit pays for.
 pub fn Budget.new(limit_bytes: Int, options: Options = Options {}) -> Budget fails BadLimit {
   claim if succeeds { result.limit_bytes == limit_bytes }
@@ -89,7 +100,7 @@ pub fn Budget.new(limit_bytes: Int, options: Options = Options {}) -> Budget fai
 
   Options { block_bytes, root_count, .. } = options
   default_share = limit_bytes / 50
-  reserve_blocks = max(1, (options.reserve_bytes else default_share) / block_bytes)
+  reserve_blocks = blocks_in_reserve(options.reserve_bytes else default_share, block_bytes)
   notes_bytes = (options.notes_bytes else default_share) / chunk_bytes * chunk_bytes
   mark_stack_size = options.mark_stack_size else max(1024, limit_bytes / 200 / word_bytes)
   rest = limit_bytes - record_bytes - (root_count + mark_stack_size) * word_bytes - notes_bytes
@@ -107,6 +118,18 @@ pub fn Budget.new(limit_bytes: Int, options: Options = Options {}) -> Budget fai
   }
 }
 
+// The same budget with another reserve. That's a share of the blocks, so nothing else depends on
+// it.
+pub fn Budget.with_reserve(self, reserve_bytes: Size) -> Budget fails BadReserve {
+  reserve_blocks = blocks_in_reserve(reserve_bytes, @block_bytes)
+  if @block_count <= reserve_blocks { fail :too_large }
+  Budget { ..self, reserve_blocks }
+}
+
+fn blocks_in_reserve(reserve_bytes: Size, block_bytes: BlockBytes) -> Size {
+  max(1, reserve_bytes / block_bytes)
+}
+
 // Each option that's given is met, but for rounding.
 spec fn Budget.follows(self, options: Options) -> Bool {
   @block_bytes == options.block_bytes
@@ -114,6 +137,10 @@ spec fn Budget.follows(self, options: Options) -> Bool {
     and (if options.mark_stack_size is some(size) { @mark_stack_size == size })
     and (if options.notes_bytes is some(bytes) { bytes - chunk_bytes < @notes_bytes <= bytes })
     and if options.reserve_bytes is some(bytes) { @reserve_blocks == max(1, bytes / @block_bytes) }
+}
+
+pub spec fn Budget.differs_only_in_reserve(self, other: Budget) -> Bool {
+  self == Budget { ..other, reserve_blocks: @reserve_blocks }
 }
 
 // The bookkeeping apart from the notes: the roots, the mark stack and the tables of blocks.
