@@ -6,11 +6,11 @@ import tasks
 // A heap of 20 small blocks can't need this many notes.
 const ample_notes_bytes = 4096
 
-// A heap of `block_count` blocks of 16 words, of which one is the reserve.
-fn small_heap(block_count: Int, notes_bytes: Size = 0) -> Heap {
+// A heap of `block_count` blocks of 16 words. By default, one of them is the reserve.
+fn small_heap(block_count: Int, notes_bytes: Size = 0, reserve_bytes: Size = 64) -> Heap {
   options = Options {
     block_bytes: 64,
-    reserve_bytes: 64,
+    reserve_bytes,
     notes_bytes,
     root_count: 8,
     mark_stack_size: 8,
@@ -257,16 +257,20 @@ test "survivors lie in the order that they were allocated in" (seed: u64) {
 // The roots, and the words that are in use in each block.
 data Layout { roots: List<u32>, blocks: List<List<u32>> }
 
+fn layout_of(heap: Heap) -> Layout {
+  space = heap.space
+  blocks = List.filled_by(
+    heap.budget.block_count,
+    block => copy space.words[space.start_of(block)..space.end_of(block)],
+  )
+  Layout { roots: heap.roots, blocks }
+}
+
 fn layouts_by_pass(seed: u64, notes_bytes: Size, has_large: Bool) -> List<Layout> {
   var heap = small_heap(20, notes_bytes), layouts = List<Layout>()
   for round in 0..3 {
     fill_with_tangle(edit heap, seed +% u64(round), first: u32(round * 1000), has_large: has_large)
-    report = heap.collect_watching((between, _) => {
-      space = between.space
-      blocks =
-        List.filled_by(20, block => copy space.words[space.start_of(block)..space.end_of(block)])
-      layouts.push(Layout { roots: between.roots, blocks })
-    })
+    report = heap.collect_watching((between, _) => layouts.push(layout_of(between)))
 
     if notes_bytes == ample_notes_bytes { expect report.rescans == 0 }
   }
@@ -286,6 +290,40 @@ test "a tangle can overflow the largest of those pools" {
   var heap = small_heap(20, notes_bytes: 8 * 64)
   fill_with_tangle(edit heap, 1, first: 0)
   expect heap.collect().rescans > 0
+}
+
+// All that happens in a heap of 20 blocks that's given a list, and is then filled and collected.
+data History { budget: Budget, passes: List<(Pass, Layout)> = [], reports: List<Report> = [] }
+
+fn history(seed: u64, notes_bytes: Size, made_with: Size, changed_to: Size?) -> History {
+  var heap = small_heap(20, notes_bytes, reserve_bytes: made_with)
+  for _ in 0..8 {
+    node = heap.allocate(1, 2)
+    heap.set_ref(node, 0, heap.root(0))
+    heap.set_root(0, node)
+  }
+
+  if changed_to is some(bytes) { heap.set_reserve(bytes) }
+  var seen = History { budget: heap.budget }
+  for round in 0..3 {
+    fill_with_tangle(edit heap, seed +% u64(round), first: u32(round * 1000), has_large: true)
+    report = heap.collect_watching((between, pass) => seen.passes.push((pass, layout_of(between))))
+    seen.reports.push(report)
+  }
+
+  seen
+}
+
+type ReserveBytes = Int where 0 <= it < 16 * 64
+
+test "a heap whose reserve was changed goes on like one that was made with it" (
+  seed: u64,
+  first: ReserveBytes,
+  second: ReserveBytes,
+) {
+  notes_bytes = each(128, ample_notes_bytes)
+  expect history(seed, notes_bytes, made_with: first, changed_to: second)
+    == history(seed, notes_bytes, made_with: second, changed_to: none)
 }
 
 test "the peak counts the window's copies and the notes" {

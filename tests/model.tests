@@ -286,6 +286,28 @@ fn collect_both(edit heap: Heap, edit graph: Graph) {
   if budget.notes_bytes == ample_notes_bytes { expect report.rescans == 0 }
 }
 
+// Asks for any reserve, up to a little more than the whole heap.
+fn change_reserve(edit heap: Heap, graph: Graph, edit rng: Rng) {
+  before = heap.budget
+  places = expect_same(heap, graph)
+  free_blocks = before.block_count - graph.blocks_needed(before.block_bytes)
+  most_blocks = [2, free_blocks + 2, before.block_count + 2][rng.below(3)]
+  bytes = rng.below(most_blocks * before.block_bytes)
+  blocks = max(1, bytes / before.block_bytes)
+  if blocks >= before.block_count {
+    expect heap.set_reserve(bytes) fails :too_large
+    expect heap.budget == before
+  } else if blocks > free_blocks {
+    expect heap.set_reserve(bytes) fails :not_free
+    expect heap.budget == before
+  } else {
+    heap.set_reserve(bytes)
+    expect heap.budget.reserve_blocks == blocks
+  }
+
+  expect expect_same(heap, graph) == places and heap.free_blocks() == free_blocks
+}
+
 fn run_both(seed: u64, large_chance: F64) {
   var rng = random.new(seed), graph = Graph {}
   var heap = random_heap(edit rng)
@@ -303,4 +325,16 @@ test "after every pass, the heap holds what a plain graph does" (seed: u64) {
 test "so does a heap with a few large objects, or with many" (seed: u64, has_many: Bool) {
   set_time_limit(120s)
   run_both(seed, large_chance: if has_many { 0.5 } else { 0.05 })
+}
+
+test "so does a heap whose reserve keeps changing" (seed: u64, has_large: Bool) {
+  set_time_limit(120s)
+  var rng = random.new(seed), graph = Graph {}
+  var heap = random_heap(edit rng)
+  for _ in 0..4 {
+    change_reserve(edit heap, graph, edit rng)
+    mutate(edit heap, edit graph, edit rng, large_chance: if has_large { 0.1 } else { 0.0 })
+    change_reserve(edit heap, graph, edit rng)
+    collect_both(edit heap, edit graph)
+  }
 }
