@@ -6,6 +6,7 @@ pub module
 part collect, proofs/collect
 
 import clock
+import cost
 import ./collector/budget as budgets { word_bytes }
 import ./collector/census {
   Census, Tally, counts_are_kept, marked_words, settled, zero_means_unmarked,
@@ -99,6 +100,11 @@ pub spec fn Heap.has_collected(self, before: Heap) -> Bool {
     and @epoch > before.epoch
     and @image().has_graph_of(before.image())
     and @image().has_only_survivors_of(before.image())
+}
+
+// Nothing differs but the number by which each heap knows its own Refs.
+pub spec fn Heap.is_twin_of(self, other: Heap) -> Bool {
+  identical(self, Heap { ..other, epoch: @epoch })
 }
 
 spec fn word_for(target: Ref?) -> u32 { target?.address else null }
@@ -200,14 +206,23 @@ fn first_epoch() -> Int { clock.random_id(1 << 62) }
 // This never collects, so a larger reserve has to be free already. If it isn't, collect and try
 // again.
 pub fn Heap.set_reserve(edit self, reserve_bytes: Size) fails BadReserve {
-  // Nothing changes but the reserve, and a refusal doesn't change that.
   spec blocks = max(1, reserve_bytes / (old @budget).block_bytes)
-  claim if succeeds {
-    @budget.reserve_blocks == blocks and @budget.differs_only_in_reserve(old @budget)
+  claim if blocks >= (old @budget).block_count {
+    fails :too_large
+  } else if blocks > old @space.free_count {
+    fails :not_free
+  } else {
+    succeeds and @budget.reserve_blocks == blocks
   }
 
+  // Nothing else changes, so every object and every Ref is as it was.
   claim identical(self, Heap { ..old self, budget: @budget })
+  claim @budget.differs_only_in_reserve(old @budget)
+  claim if (old self).is_sound() { @is_sound() }
   claim if fails { identical(self, old self) }
+  claim never allocates
+  claim never panics
+  claim cost.steps() <= 16
 
   budget = @budget.with_reserve(reserve_bytes)
   if budget.reserve_blocks > @space.free_count { fail :not_free }
