@@ -63,7 +63,7 @@ up, it may cost a walk through the heap. The defaults grow with the limit.
 | Call | What it does |
 |-|-|
 | `Heap.new(limit_bytes, options)` | Takes all the memory that the heap will ever use. The limit can be up to 16 GiB, since a reference has 32 bits. |
-| `allocate(ref_count, payload_words)` | Makes a blank object, of 4 bytes for each of those and 4 for a header. It fails with `:full`, or with `:larger_than_heap` if even an empty heap couldn't hold it, so that collecting won't help. |
+| `allocate(ref_count, payload_words)` | Makes a blank object, of 4 bytes for each of those and 4 for a header. It fails with `:full`, or with `:larger_than_heap` if even an empty heap couldn't hold it beside the current reserve, so that collecting won't help. |
 | `root(i)`, `set_root(i, target)` | Read and write a root. |
 | `ref(holder, i)`, `set_ref(holder, i, target)`, `ref_count(holder)` | Read, write and count an object's references. |
 | `payload(holder)` | The object's other words, which you can change in place. It panics for a large object. |
@@ -71,12 +71,13 @@ up, it may cost a walk through the heap. The defaults grow with the limit.
 | `stretch(holder, i)` | Any object's payload, from `i` to the end of that word's block or of the payload. You can change it in place. |
 | `collect()` | Returns a report of `passes`, `rescans`, `live_bytes`, `freed_blocks` and `peak_bytes`. The peak includes the notes and tables. |
 | `collect_watching(after_pass)` | Does the same, and lets you read the heap after each pass. |
+| `set_reserve(reserve_bytes)` | Changes the reserve, in constant time. It fails with `:too_large` if that would leave no block for objects, or else with `:not_free` if too few blocks are free. |
 | `budget`, `free_blocks()`, `block_of(ref)`, `used_bytes_in(block)` | Show where the memory goes. |
 
 | Option | Default | |
 |-|-|-|
 | `block_bytes` | 32 KiB | A power of two from 16 bytes to 128 KiB. Each block also takes 60 bytes of tables. |
-| `reserve_bytes` | 2% of the limit | At least one block is kept. Less means more passes. |
+| `reserve_bytes` | 2% of the limit | At least one block is kept. Less means more passes. `set_reserve` changes it later. |
 | `notes_bytes` | 2% of the limit | Less means more rescans. With 0, every pass may need one. |
 | `root_count` | 256 | Each pass reads all of the roots. |
 | `mark_stack_size` | what fits in 0.5% of the limit, but at least 1024 | Each entry takes 4 bytes. An overflow may cost a walk through the heap, so a small stack in a large heap can be very slow. |
@@ -112,6 +113,41 @@ fn main() {
 }
 ```
 
+## Changing the reserve
+When a collection frees nothing, you can lower the reserve and use that room. The new one is rounded down
+to whole blocks, and is at least one. It takes effect at once, shows in `budget.reserve_blocks`, and stays
+until you set it again. Your `Ref`s stay good. `after_pass` can only read the heap, so a call of
+`set_reserve` there doesn't compile.
+
+**A higher reserve has to be free already,** since `set_reserve` never collects. So collect before you go
+back to your usual one. If too much is still live, the call fails with `:not_free` and changes nothing.
+
+```stet
+import local/markcopy { Heap }
+
+fn main() {
+  var heap = Heap.new(limit_bytes: 256 << 20)
+  usual_bytes = heap.budget.reserve_blocks * heap.budget.block_bytes
+
+  // Fill the heap with a list, so that a collection would free nothing.
+  loop {
+    node = heap.allocate(ref_count: 1, payload_words: 1000) catch :full { break }
+    heap.set_ref(node, 0, heap.root(0))
+    heap.set_root(0, node)
+  }
+
+  // Use 4 MiB of the reserve to save the user's work.
+  heap.set_reserve(0)
+  buffer = heap.allocate(ref_count: 0, payload_words: 1 << 20)
+  heap.set_word(buffer, 0, 42)
+
+  // The buffer is garbage now, but it keeps its blocks until it's collected.
+  _ = heap.collect()
+  heap.set_reserve(usual_bytes) catch :not_free { Log.line("still short of memory") }
+  Console.print("{heap.budget.reserve_blocks} blocks in reserve")
+}
+```
+
 ## Speed
 `stet build bench/main.stet -o tmp/bench && tmp/bench 256` collects full heaps of 256 MiB, each with
 4 to 8 million objects. The times are rough, and are from one core of a server.
@@ -136,7 +172,7 @@ These hold for every heap, whatever is in it, large objects included:
   blocks as it took, so the whole reserve is free after each pass and each call.
 - **`collect` never loops forever.**
 - **The budget is within the limit,** and so is every peak that's reported. The blocks and the notes are
-  just as large as the budget says. It follows your options, and the default reserve, notes and mark
+  just as large as the budget says. A new heap's follows your options, and the default reserve, notes and mark
   stack grow with the heap.
 - **`allocate` fails just when the object doesn't fit,** and then changes nothing. A large one is made
   just when enough blocks are free beyond the reserve, wherever they lie, and takes no more than it needs.
@@ -145,6 +181,13 @@ These hold for every heap, whatever is in it, large objects included:
   no memory from the host.
 - **The report's `passes` is the number that were made,** and every pass expires the `Ref`s from before it.
   Only a collection expires them.
+- **`set_reserve` changes the reserve and nothing else:** no object, no `Ref` and no other part of the
+  budget. No other call changes the budget. It's refused just when the rounded reserve would leave no
+  block for objects or isn't free, and then changes nothing. It takes a constant number of steps and no
+  memory from the host, and never panics.
+- **A heap keeps no trace of its old reserve.** A new heap whose reserve is then set is the same as one
+  that was made with that reserve, apart from its random number. All that's proved here of allocating
+  and collecting holds with the new reserve.
 
 These hold for a *sound* heap, in which every reference is none or is to an object. A new heap is proved
 to be sound, and every call to keep it so, as long as it's given that heap's own `Ref`s.
@@ -174,8 +217,8 @@ folders named proofs/ hold the rest of the argument. `stet doc FILE --code` show
 
 ## What's only tested
 tests/model.tests runs random programs on a heap and on a plain graph, with reserves, notes and mark
-stacks down to the smallest, and with large objects or without. With markcopy.tests and tests/large.tests,
-it checks that:
+stacks down to the smallest, with large objects or without, and with a reserve that changes. With
+markcopy.tests and the other files in tests/, it checks that:
 - the rest of the report is exact, and so is each pass's. That includes the true peak, even when the
   notes overflow, and what large objects add to it and to the live bytes and the freed blocks
 - a pass rescans just when its window's notes were dropped
@@ -184,13 +227,16 @@ it checks that:
   filling their block after a large one is made
 - there are no passes if only large objects survive
 - a large object's last block shows the remainder as used, and `payload` panics for a large object
+- a heap whose reserve is changed after it has objects goes on to give the same reports, and the same
+  words in the same places after each pass, as one that was made with that reserve
 - `after_pass` is called once for each pass, with the heap and the report that the claims are about
 - `Heap.new` asks its host for no more than the budget, tables included
 
 test/long_array.stet checks that overflowing the default mark stack doesn't stall a heap of 64 MiB.
 test/large_objects.stet collects a picture of 200 MiB, and checks that one array of 8 million references
 takes at most twice as long as in pieces. That `word` takes constant time is neither proved nor tested:
-it's a few lookups, with no loop.
+it's a few lookups, with no loop. test/reserve.stet uses up the reserve of a 256 MiB heap and restores it,
+and test/watching.sh checks that `after_pass` can't change the reserve.
 
 ## What's checked at run time
 - A `Ref` that has expired, or is from another heap, panics before anything is changed. Each use of
