@@ -183,8 +183,8 @@ These hold for every heap, whatever is in it, large objects included:
   Only a collection expires them.
 - **`set_reserve` changes the reserve and nothing else:** no object, no `Ref` and no other part of the
   budget. No other call changes the budget. It's refused just when the rounded reserve would leave no
-  block for objects or isn't free, and then changes nothing. It takes a constant number of steps and no
-  memory from the host, and never panics.
+  block for objects or isn't free, and then changes nothing. It takes no memory from the host, and
+  never panics or loops forever.
 - **A heap keeps no trace of its old reserve.** A new heap whose reserve is then set is the same as one
   that was made with that reserve, apart from its random number. All that's proved here of allocating
   and collecting holds with the new reserve.
@@ -234,9 +234,9 @@ markcopy.tests and the other files in tests/, it checks that:
 
 test/long_array.stet checks that overflowing the default mark stack doesn't stall a heap of 64 MiB.
 test/large_objects.stet collects a picture of 200 MiB, and checks that one array of 8 million references
-takes at most twice as long as in pieces. That `word` takes constant time is neither proved nor tested:
-it's a few lookups, with no loop. test/reserve.stet uses up the reserve of a 256 MiB heap and restores it,
-and test/watching.sh checks that `after_pass` can't change the reserve.
+takes at most twice as long as in pieces. test/reserve.stet uses up the reserve of a 256 MiB heap and
+restores it, and test/watching.sh checks that `after_pass` can't change the reserve. That `word` and
+`set_reserve` take constant time is neither proved nor tested: each is a few steps, with no loop.
 
 ## What's checked at run time
 - A `Ref` that has expired, or is from another heap, panics before anything is changed. Each use of

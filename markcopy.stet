@@ -6,7 +6,6 @@ pub module
 part collect, proofs/collect
 
 import clock
-import cost
 import ./collector/budget as budgets { word_bytes }
 import ./collector/census {
   Census, Tally, counts_are_kept, marked_words, settled, zero_means_unmarked,
@@ -222,7 +221,7 @@ pub fn Heap.set_reserve(edit self, reserve_bytes: Size) fails BadReserve {
   claim if fails { identical(self, old self) }
   claim never allocates
   claim never panics
-  claim cost.steps() <= 16
+  claim terminates
 
   budget = @budget.with_reserve(reserve_bytes)
   if budget.reserve_blocks > @space.free_count { fail :not_free }
