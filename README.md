@@ -171,46 +171,48 @@ These hold for every heap, whatever is in it, large objects included:
   never asks for a block that isn't free. No window is empty. Each pass gives back at least as many
   blocks as it took, so the whole reserve is free after each pass and each call.
 - **`collect` never loops forever.**
-- **The budget is within the limit,** and so is every peak that's reported. The blocks and the notes are
-  just as large as the budget says. A new heap's follows your options, and the default reserve, notes and mark
-  stack grow with the heap.
+- **The budget is within the limit,** and the blocks and the notes take just what it says. That the
+  roots, the mark stack and the tables take no more than their share is only tested.
+- **A new heap's budget follows your options.** The default reserve, notes and mark stack grow with the
+  heap.
 - **`allocate` fails just when the object doesn't fit,** and then changes nothing. A large one is made
   just when enough blocks are free beyond the reserve, wherever they lie, and takes no more than it needs.
   It's `:larger_than_heap` just when all the blocks beyond the reserve couldn't hold it.
-- **A heap never grows.** `allocate`, `collect`, and reading or writing a reference, a root or a word take
-  no memory from the host.
-- **The report's `passes` is the number that were made,** and every pass expires the `Ref`s from before it.
-  Only a collection expires them.
+- **A heap never grows.** `allocate`, `collect`, `set_reserve`, and reading or writing a reference, a root
+  or a word take no memory from the host.
+- **The report's `passes` is the number that were made,** and no reported peak is over the limit. That
+  it's the true peak is only tested, as are the report's other numbers.
+- **Every collection and every pass expires the `Ref`s from before it,** and no other call does.
 - **`set_reserve` changes the reserve and nothing else:** no object, no `Ref` and no other part of the
   budget. No other call changes the budget. It's refused just when the rounded reserve would leave no
-  block for objects or isn't free, and then changes nothing. It takes no memory from the host, and
-  never panics or loops forever.
-- **A heap keeps no trace of its old reserve.** A new heap whose reserve is then set is the same as one
-  that was made with that reserve, apart from its random number. All that's proved here of allocating
-  and collecting holds with the new reserve.
+  block for objects or isn't free, and then changes nothing. It never panics or loops forever.
+- **Setting a new heap's reserve is the same as making the heap with that reserve.** That a heap which
+  already has objects goes on to give the same answers is only tested. Either way, every rule here holds
+  with the new reserve.
 
-These hold for a *sound* heap, in which every reference is none or is to an object. A new heap is proved
-to be sound, and every call to keep it so, as long as it's given that heap's own `Ref`s.
+These hold as long as you give a heap only its own `Ref`s. They rest on a proof that it then stays
+*sound*: every reference in it is none, or leads to an object.
 - **After each pass, no live reference points into a released block.**
 - **Nothing that you can reach is lost or changed.** After each pass and at the end, the roots reach the
   same graph, with the same payloads, and no object has been doubled. That's so whether the references
   were repaired from notes or by a rescan, and however often the mark stack overflowed.
 - **A large object that you can reach stays in its blocks,** with the same word at each index, and with
   references that lead to the same objects. That too is so after each pass.
-- **All garbage is freed.** Each object that's left is a different one of those that were reachable,
+- **All garbage is freed.** A collection leaves only the objects that were reachable, one copy of each,
   and every block that has no objects is free to be used again. A dead large object loses all of its
   blocks before the first pass.
-- **Marking's counts of the small objects are right, and a pass copies just what was counted.** A large
+- **Marking counts each block's small survivors correctly, and a pass copies just those.** A large
   object is in no window.
 - **`allocate`, `set_root`, `set_ref` and `set_word` change just what they say,** and a new object is
   blank. `set_ref` can't write outside an object's references, nor `set_word` outside its payload.
 - **`word` and `stretch` read the words that you asked for,** and a stretch ends with its block or the
-  payload. Writing a payload or a stretch keeps the heap sound.
+  payload. Writing to a payload or a stretch keeps the heap sound.
 
 The proofs stop here:
-- They're about calls that return. That a collection never panics at an index or a sum is only tested.
-- The claims of `collect_watching` are proved for the callbacks in this project.
-- They don't cover another heap's `Ref` that gets past the check below.
+- They're about calls that return. Apart from `set_reserve`, it's only tested that a call doesn't panic
+  when you use it correctly. That includes `allocate` and `collect`.
+- The count of passes, and the graph after each one, are proved of `collect_watching`, and only with
+  the callbacks in this project. `collect` just calls it with one that does nothing.
 
 The main claims are in markcopy.stet and collect.stet, and collector/image.stet defines their terms. The
 folders named proofs/ hold the rest of the argument. `stet doc FILE --code` shows a file without it.
