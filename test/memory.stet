@@ -1,10 +1,15 @@
 // Checks that a heap's memory is resident once it's made, and that using it takes no more.
 
+import exec
 import io
-import markcopy { Heap }
+import markcopy { Heap, Options }
+import random
 import unix
 
 const mebibyte = 1 << 20
+
+// Three heaps for each of the 14 sizes of block.
+const drawn_count = 42
 
 fn check(holds: Bool, what: Str) {
   if not holds { panic("expected {what}") }
@@ -46,10 +51,53 @@ fn check_default_heap() {
   check(heap.free_blocks() == 1, "the list to fill the heap")
 }
 
+// With small blocks, the tables are most of a heap, and each of them is far larger than the slack.
+fn check_drawn_heap(seed: Size) {
+  var rng = random.new(u64(seed))
+  limit = rng.between(48 * mebibyte, 64 * mebibyte)
+  options = Options {
+    block_bytes: 16 << (seed % 14),
+    reserve_bytes: rng.between(mebibyte, 2 * mebibyte),
+    notes_bytes: rng.below(limit / 8),
+    root_count: 1 + rng.below(limit / 32),
+    mark_stack_size: rng.below(limit / 32),
+  }
+
+  before = resident_bytes()
+  var heap = Heap.new(limit, options)
+  made = resident_bytes()
+  missing = heap.budget.total_bytes() - (made - before)
+  check(missing.abs() < mebibyte, "{options} to take its budget, but it's {missing} bytes short")
+
+  // An array's items overflow the notes and pile up on the mark stack. Large objects take the rest.
+  array = heap.allocate(heap.budget.block_count * options.block_bytes / 64, 0)
+  heap.set_root(heap.budget.root_count - 1, array)
+  for i in 0..heap.ref_count(array) { heap.set_ref(array, i, heap.allocate(1, 0)) }
+  fill(edit heap, payload_words: options.block_bytes / 4)
+  _ = heap.collect()
+
+  heap.set_reserve(0)
+  fill(edit heap, payload_words: 2)
+  more = resident_bytes() - made
+  check(more < mebibyte, "using {options} to take under 1 MiB more, not {more} bytes")
+  check(heap.free_blocks() == 1, "the list to fill the heap")
+}
+
 fn main() {
   if unix.Process.system() is not :linux {
     if Env.get("SKIP_FILE") is some(path) { io.save("{path}", "it needs Linux's /proc") }
     return
+  }
+
+  if Env.args() is [seed] {
+    check_drawn_heap(seed.to_int() else panic("the seed isn't a number"))
+    return
+  }
+
+  // Each has its own process, so that it can't be given memory that an earlier one made resident.
+  for seed in 0..drawn_count {
+    run = exec.run("/proc/self/exe {seed}", exec.Start { error: :inherit })
+    check(run.code() == 0, "heap {seed} to pass")
   }
 
   check_default_heap()
