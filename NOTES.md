@@ -21,10 +21,11 @@
 8. Changing the reserve never collects, moves or changes an object, or expires a reference.
 9. Once the reserve is changed, allocating and collecting give the answers that they would in a heap
    made with that reserve, with the same objects in the same places.
+10. A heap's memory is there when it's made, and using the heap takes no more.
 
 ## Other rules
 - The limit counts the bytes that the heap asks its host for. The host's allocator may round each of
-  the heap's 14 arrays up by as much as a page, and that isn't counted.
+  the heap's 14 arrays up by as much as a page, and that isn't counted. That may be a huge page, of 2 MiB.
 - The default options leave at least 95% of a 256 MiB limit for objects.
 - A block with no survivors is released straight after marking, and so are a dead large object's. A
   heap that's all garbage, or where only large objects survive, takes 0 passes.

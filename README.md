@@ -53,6 +53,12 @@ fn main() {
 root, and read it again. A `Ref` from another heap panics too, as does an index that's out of range.
 Only `==` doesn't panic: an expired `Ref` is just unequal to every current one.
 
+**Making a heap writes all of its memory once,** which takes about 0.1 s for 256 MiB. The whole budget is
+then resident, with the reserve and the bookkeeping, and using the heap takes no more. So if memory is
+short, that shows at once, though Linux may end the program rather than let `Heap.new` fail. The system
+may still swap the heap out later. It may also round each of the heap's arrays up to a huge page of 2 MiB,
+so leave a little room beyond the limit.
+
 **The ends of blocks may go unused,** so choose a `block_bytes` that's many times your usual object. One
 that fits in a block never spans two, so those that are just over half a block, such as 16 KiB of payload
 in the default one, leave half of it empty. One that's just over a whole block wastes nearly as much.
@@ -62,7 +68,7 @@ up, it may cost a walk through the heap. The defaults grow with the limit.
 
 | Call | What it does |
 |-|-|
-| `Heap.new(limit_bytes, options)` | Takes all the memory that the heap will ever use. The limit can be up to 16 GiB, since a reference has 32 bits. |
+| `Heap.new(limit_bytes, options)` | Takes and writes all the memory that the heap will ever use. The limit can be up to 16 GiB, since a reference has 32 bits. |
 | `allocate(ref_count, payload_words)` | Makes a blank object, of 4 bytes for each of those and 4 for a header. It fails with `:full`, or with `:larger_than_heap` if even an empty heap couldn't hold it beside the current reserve, so that collecting won't help. |
 | `root(i)`, `set_root(i, target)` | Read and write a root. |
 | `ref(holder, i)`, `set_ref(holder, i, target)`, `ref_count(holder)` | Read, write and count an object's references. |
@@ -179,7 +185,7 @@ These hold for every heap, whatever is in it, large objects included:
   just when enough blocks are free beyond the reserve, wherever they lie, and takes no more than it needs.
   It's `:larger_than_heap` just when all the blocks beyond the reserve couldn't hold it.
 - **A heap never grows.** `allocate`, `collect`, `set_reserve`, and reading or writing a reference, a root
-  or a word take no memory from the host.
+  or a word ask the host for no memory. That a new heap's memory is resident is only tested.
 - **The report's `passes` is the number that were made,** and no reported peak is over the limit. That
   it's the true peak is only tested, as are the report's other numbers.
 - **Every collection and every pass expires the `Ref`s from before it,** and no other call does.
@@ -233,6 +239,9 @@ markcopy.tests and the other files in tests/, it checks that:
   words in the same places after each pass, as one that was made with that reserve
 - `after_pass` is called once for each pass, with the heap and the report that the claims are about
 - `Heap.new` asks its host for no more than the budget, tables included
+
+test/memory.stet checks on Linux that a new heap's budget is resident, and that using it takes no more,
+each to within 1 MiB. It tries the default heap of 256 MiB, and smaller ones with every size of block.
 
 test/long_array.stet checks that overflowing the default mark stack doesn't stall a heap of 64 MiB.
 test/large_objects.stet collects a picture of 200 MiB, and checks that one array of 8 million references

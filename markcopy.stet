@@ -19,6 +19,7 @@ import ./collector/object { null }
 import ./collector/packing { after_object }
 import ./collector/release
 import ./collector/repair { Plan }
+import ./collector/resident
 import ./collector/space { Space, word_is_located }
 import ./collector/stage {
   Stage, evacuated_heap_is_sound, repaired_heap_has_graph, swept_heap_is_steady,
@@ -169,7 +170,8 @@ NoRoom is Shown {
   }
 }
 
-// Takes all the memory that the heap will ever use, which is at most `limit_bytes`.
+// Takes all the memory that the heap will ever use, which is at most `limit_bytes`. It writes all
+// of it once, so that it's resident.
 pub fn Heap.new(limit_bytes: Int, options: Options = Options {}) -> Heap fails BadLimit
     uses Random {
   claim if succeeds {
@@ -186,13 +188,16 @@ pub fn Heap.new(limit_bytes: Int, options: Options = Options {}) -> Heap fails B
   }
 
   budget = Budget.new(limit_bytes, options)
+
+  // The blocks are made last. Once a program holds over 32 MB, the runtime may round the memory for
+  // a shorter list up to a huge page of 2 MiB.
   Heap {
     budget,
-    space: Space.new(budget),
-    roots: List.filled(budget.root_count, null),
+    roots: resident.filled(budget.root_count, null),
     census: Census.new(budget.block_count),
     marker: Marker.new(budget),
     notes: Notes.new(budget.notes_bytes, budget.block_count),
+    space: Space.new(budget),
     epoch: first_epoch(),
   }
 }

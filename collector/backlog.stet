@@ -1,5 +1,7 @@
 // Remembers roughly where the objects are that are large, or didn't fit on the mark stack.
 
+import ./resident
+
 // The part of a block that has deferred objects, as offsets in words. It's empty if `end` is 0.
 pub data Span { start: u16 = 0xffff, end: u16 = 0 }
 
@@ -33,7 +35,10 @@ spec fn are_those_with_spans(blocks: [u32], spans: [Span]) -> Bool {
 }
 
 pub fn Backlog.new(block_count: Size) -> Backlog {
-  Backlog { spans: List.filled(block_count, Span {}), ring: List.filled(block_count, u32(0)) }
+  Backlog {
+    spans: resident.filled(block_count, Span {}),
+    ring: resident.filled(block_count, u32(0)),
+  }
 }
 
 pub fn Backlog.is_empty(self) -> Bool {

@@ -5,6 +5,7 @@ part proofs/census
 
 import ./layout { Layout, word_at }
 import ./object { marked, null }
+import ./resident
 
 // The rank of a block that this collection won't evacuate, or not again: a free one, a large
 // object's, or one that holds copies. It's above every other rank.
@@ -22,8 +23,8 @@ pub type Census {
 
 pub fn Census.new(block_count: Size) -> Census {
   Census {
-    ranks: List.filled(block_count, settled),
-    by_rank: List.filled(block_count, Tally { block: 0 }),
+    ranks: resident.filled(block_count, settled),
+    by_rank: resident.filled(block_count, Tally { block: 0 }),
   }
 }
 

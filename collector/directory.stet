@@ -7,6 +7,7 @@ part proofs/directory
 
 import ./layout { Layout, Portion, Shift, block_at, blocks_for, portion_at }
 import ./object { null }
+import ./resident
 
 // One block of a large object. `head` is the object's first block, which has its header.
 pub data Piece { block: u32 = 0, head: u32 = 0 }
@@ -26,8 +27,8 @@ pub fn Directory.new(block_count: Size) -> Directory {
   claim result.count == 0 and result.has_room_for(block_count)
 
   Directory {
-    list: List.filled(block_count, Piece {}),
-    entries: List.filled(block_count, Entry {}),
+    list: resident.filled(block_count, Piece {}),
+    entries: resident.filled(block_count, Entry {}),
   }
 }
 

@@ -13,6 +13,7 @@ import ./layout { Layout, Object, next_is_object, word_at }
 import ./notes { Notes }
 import ./object { deferred, marked, null }
 import ./queue { Queue }
+import ./resident
 import ./space { Space }
 
 pub type Marker {
@@ -77,7 +78,7 @@ pub fn Marker.new(budget: Budget) -> Marker {
 
   Marker {
     queue: Queue.new(),
-    stack: List.filled(budget.mark_stack_size, u32(0)),
+    stack: resident.filled(budget.mark_stack_size, u32(0)),
     backlog: Backlog.new(budget.block_count),
   }
 }

@@ -7,6 +7,7 @@
 part proofs/notes
 
 import ./budget { chunk_bytes, word_bytes }
+import ./resident
 
 // A chunk is a link to the next chunk in its list, and then notes. A link or a list's head is the
 // index just past the last word that the chunk uses, and 0 ends the list.
@@ -53,7 +54,7 @@ pub fn Notes.new(notes_bytes: Size, block_count: Size) -> Notes {
   Notes {
     free_head: u32(pool.size),
     pool,
-    heads: List.filled(block_count, u32(0)),
+    heads: resident.filled(block_count, u32(0)),
     chains: proof_only(Chains.all_free(pool.size / chunk_words, block_count)),
   }
 }

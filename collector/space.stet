@@ -12,6 +12,7 @@ import ./layout {
 }
 import ./object { marked, null }
 import ./packing { Left, after_object }
+import ./resident
 
 // How far ahead a walk through a block prefetches.
 const lookahead_words = 512
@@ -103,15 +104,16 @@ pub fn Space.new(budget: Budget) -> Space {
     prove free[count - 1 - block] == block
   }
 
+  // The words are made after the tables, for the reason that `Heap.new` gives.
   Space {
-    words: List.filled(count * block_words, u32(0)),
     block_words,
     block_shift,
-    filled: List.filled(count, u32(0)),
+    filled: resident.filled(count, u32(0)),
     free,
     free_count: count,
-    used_words: List.filled(count, u32(0)),
+    used_words: resident.filled(count, u32(0)),
     directory: Directory.new(count),
+    words: resident.filled(count * block_words, u32(0)),
     layout: proof_only(Layout.empty(block_shift, count)),
     original: proof_only(Image { layout: Layout.empty(block_shift, 0), words: [], roots: [] }),
   }

@@ -8,6 +8,9 @@ import unix
 
 const mebibyte = 1 << 20
 
+// The host may round each of a heap's 14 arrays up to a page, and a huge page has 2 MiB.
+const max_rounding = 14 * 2 * mebibyte
+
 // Three heaps for each of the 14 sizes of block.
 const drawn_count = 42
 
@@ -67,7 +70,8 @@ fn check_drawn_heap(seed: Size) {
   var heap = Heap.new(limit, options)
   made = resident_bytes()
   missing = heap.budget.total_bytes() - (made - before)
-  check(missing.abs() < mebibyte, "{options} to take its budget, but it's {missing} bytes short")
+  check(missing < mebibyte, "{options} to take its budget, but it's {missing} bytes short")
+  check(-missing < max_rounding, "{options} to take just its budget, not {-missing} bytes more")
 
   // An array's items overflow the notes and pile up on the mark stack. Large objects take the rest.
   array = heap.allocate(heap.budget.block_count * options.block_bytes / 64, 0)
