@@ -51,6 +51,11 @@ pub type Budget {
   claim @total_bytes() <= @limit_bytes <= max_limit_bytes
   // There's a block to copy into, and another to allocate in.
   claim 1 <= @reserve_blocks < @block_count
+  // From 16 MiB up, the notes and the mark stack each have 1/1024 of the limit, but for rounding.
+  claim if @limit_bytes >= 16 << 20 {
+    @limit_bytes < 1024 * (@notes_bytes + chunk_bytes)
+      and @limit_bytes < 1024 * (@mark_stack_size + 1) * word_bytes
+  }
 
 pub type BadLimit = too_small | too_large
 
