@@ -22,6 +22,7 @@
 9. Once the reserve is changed, allocating and collecting give the answers that they would in a heap
    made with that reserve, with the same objects in the same places.
 10. A heap's memory is there when it's made, and using the heap takes no more.
+11. From a limit of 16 MiB up, the notes and the mark stack each have at least 1/1024 of it, rounded down.
 
 ## Other rules
 - The limit counts the bytes that the heap asks its host for. The host's allocator may round each of

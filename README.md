@@ -64,7 +64,13 @@ that fits in a block never spans two, so those that are just over half a block, 
 in the default one, leave half of it empty. One that's just over a whole block wastes nearly as much.
 
 **A small reserve, notes or mark stack can make a collection very slow.** Each time one of them fills
-up, it may cost a walk through the heap. The defaults grow with the limit.
+up, it may cost a walk through the heap. The costs of small notes and a small reserve multiply, since a
+smaller reserve makes more passes, and smaller notes make more of those rescan. The defaults grow with the
+limit.
+
+**When the limit is 16 MiB or more, the notes and the mark stack each get at least 1/1024 of it,** rounded
+down to whole chunks of 64 bytes and whole entries. Asking for less gets that much. `budget` shows the real
+sizes. They come out of the limit, so there may be fewer blocks, or `Heap.new` may fail with `:too_small`.
 
 | Call | What it does |
 |-|-|
@@ -84,9 +90,9 @@ up, it may cost a walk through the heap. The defaults grow with the limit.
 |-|-|-|
 | `block_bytes` | 32 KiB | A power of two from 16 bytes to 128 KiB. Each block also takes 60 bytes of tables. |
 | `reserve_bytes` | 2% of the limit | At least one block is kept. Less means more passes. `set_reserve` changes it later. |
-| `notes_bytes` | 2% of the limit | Less means more rescans. With 0, every pass may need one. |
+| `notes_bytes` | 2% of the limit | Less means more rescans. From 16 MiB up, it's at least 1/1024 of the limit. Below that it can be 0, and then every pass may need a rescan. |
 | `root_count` | 256 | Each pass reads all of the roots. |
-| `mark_stack_size` | what fits in 0.5% of the limit, but at least 1024 | Each entry takes 4 bytes. An overflow may cost a walk through the heap, so a small stack in a large heap can be very slow. |
+| `mark_stack_size` | what fits in 0.5% of the limit, but at least 1024 | Each entry takes 4 bytes. An overflow may cost a walk through the heap. From 16 MiB up, the stack takes at least 1/1024 of the limit. |
 
 ## Large objects
 An object that's larger than a block takes its size rounded up to whole blocks, and shares them with
@@ -179,8 +185,9 @@ These hold for every heap, whatever is in it, large objects included:
 - **`collect` never loops forever.**
 - **The budget is within the limit,** and the blocks and the notes take just what it says. That the
   roots, the mark stack and the tables take no more than their share is only tested.
-- **A new heap's budget follows your options.** The default reserve, notes and mark stack grow with the
-  heap.
+- **A new heap's budget follows your options,** but from 16 MiB up, the notes and the mark stack each have
+  at least 1/1024 of the limit, rounded down. A smaller request gets just that much. The default reserve,
+  notes and mark stack grow with the heap. How long a collection then takes is only tested.
 - **`allocate` fails just when the object doesn't fit,** and then changes nothing. A large one is made
   just when enough blocks are free beyond the reserve, wherever they lie, and takes no more than it needs.
   It's `:larger_than_heap` just when all the blocks beyond the reserve couldn't hold it.
@@ -244,6 +251,8 @@ test/memory.stet checks on Linux that a new heap's budget is resident, and that 
 each to within 1 MiB. It tries the default heap of 256 MiB, and smaller ones with every size of block.
 
 test/long_array.stet checks that overflowing the default mark stack doesn't stall a heap of 64 MiB.
+test/small_options.stet asks for no notes in a heap of 256 MiB, and checks that a list needs just one
+rescan. It also asks for a small mark stack, and checks that a long array takes at most five times as long.
 test/large_objects.stet collects a picture of 200 MiB, and checks that one array of 8 million references
 takes at most twice as long as in pieces. test/reserve.stet uses up the reserve of a 256 MiB heap and
 restores it, and test/watching.sh checks that `after_pass` can't change the reserve. That `word` and

@@ -27,12 +27,14 @@ pub data Options {
   // one. Less of it means more passes. The default is 2% of the limit.
   reserve_bytes: Size? = none,
   // The memory for notes of the references that will need repair, rounded down to whole chunks.
-  // Less of it means more rescans, and 0 is allowed. The default is 2% of the limit.
+  // Less of it means more rescans. The default is 2% of the limit. A limit of 16 MiB or more gives
+  // the notes at least 1/1024 of it, and a smaller one allows 0.
   notes_bytes: Size? = none,
   // How many references the program can keep outside the heap across a collection.
   root_count: Size = 256,
   // How many objects can wait on the mark stack. An overflow may cost a walk through the heap. The
-  // default is as many as fit in 0.5% of the limit, but at least 1024.
+  // default is as many as fit in 0.5% of the limit, but at least 1024. A limit of 16 MiB or more
+  // gives the stack at least 1/1024 of it.
   mark_stack_size: Size? = none,
 }
 
@@ -106,8 +108,13 @@ pub fn Budget.new(limit_bytes: Int, options: Options = Options {}) -> Budget fai
   Options { block_bytes, root_count, .. } = options
   default_share = limit_bytes / 50
   reserve_blocks = blocks_in_reserve(options.reserve_bytes else default_share, block_bytes)
-  notes_bytes = (options.notes_bytes else default_share) / chunk_bytes * chunk_bytes
-  mark_stack_size = options.mark_stack_size else max(1024, limit_bytes / 200 / word_bytes)
+
+  // In a large heap, less than this for the notes or the mark stack can stall a collection.
+  least_share = if limit_bytes >= 16 << 20 { limit_bytes / 1024 } else { 0 }
+  notes_bytes = max(least_share, options.notes_bytes else default_share) / chunk_bytes * chunk_bytes
+  default_stack_size = max(1024, limit_bytes / 200 / word_bytes)
+  mark_stack_size = max(least_share / word_bytes, options.mark_stack_size else default_stack_size)
+
   rest = limit_bytes - record_bytes - (root_count + mark_stack_size) * word_bytes - notes_bytes
   block_count = rest / (block_bytes + table_bytes_per_block)
   if block_count <= reserve_blocks { fail :too_small }
@@ -135,12 +142,18 @@ fn blocks_in_reserve(reserve_bytes: Size, block_bytes: BlockBytes) -> Size {
   max(1, reserve_bytes / block_bytes)
 }
 
-// Each option that's given is met, but for rounding.
+// Each option that's given is met, but for rounding. From 16 MiB up, asking for less than 1/1024 of
+// the limit for the notes or the mark stack is the same as asking for that.
 spec fn Budget.follows(self, options: Options) -> Bool {
+  least_bytes = if @limit_bytes < 16 << 20 { 0 } else { @limit_bytes / 1024 }
   @block_bytes == options.block_bytes
     and @root_count == options.root_count
-    and (if options.mark_stack_size is some(size) { @mark_stack_size == size })
-    and (if options.notes_bytes is some(bytes) { bytes - chunk_bytes < @notes_bytes <= bytes })
+    and (if options.mark_stack_size is some(size) {
+      @mark_stack_size == max(size, least_bytes / word_bytes)
+    })
+    and (if options.notes_bytes is some(bytes) {
+      @notes_bytes <= max(bytes, least_bytes) < @notes_bytes + chunk_bytes
+    })
     and if options.reserve_bytes is some(bytes) { @reserve_blocks == max(1, bytes / @block_bytes) }
 }
 
