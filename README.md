@@ -183,8 +183,8 @@ These hold for every heap, whatever is in it, large objects included:
   never asks for a block that isn't free. No window is empty. Each pass gives back at least as many
   blocks as it took, so the whole reserve is free after each pass and each call.
 - **`collect` never loops forever.**
-- **The budget is within the limit,** and the blocks and the notes take just what it says. That the
-  roots, the mark stack and the tables take no more than their share is only tested.
+- **The budget is within the limit,** and the blocks, the notes and the mark stack take just what it
+  says. That the roots and the tables take no more than their share is only tested.
 - **A new heap's budget follows your options,** but from 16 MiB up, the notes and the mark stack each have
   at least 1/1024 of the limit, rounded down. A smaller request gets just that much. The default reserve,
   notes and mark stack grow with the heap. How long a collection then takes is only tested.

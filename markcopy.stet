@@ -52,10 +52,11 @@ pub unique type Heap {
 }
   // The whole reserve is free between calls, and after each pass.
   claim @space.free_count >= @budget.reserve_blocks
-  // The blocks and the notes have just the memory that the budget allows them.
+  // The blocks, the notes and the mark stack have just the memory that the budget allows them.
   claim @space.words.size * word_bytes == @budget.block_count * @budget.block_bytes
   claim @space.block_words * word_bytes == @budget.block_bytes
   claim @notes.pool_bytes() == @budget.notes_bytes
+  claim @marker.stack_size() == @budget.mark_stack_size
   // Only `set_reserve` changes the budget, and only a collection expires a Ref.
   claim every pub method except [payload, stretch, set_reserve] { @budget == old @budget }
   claim every pub method except [payload, stretch, collect, collect_watching] {

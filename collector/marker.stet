@@ -30,6 +30,8 @@ pub type Marker {
   unsearched: ProofOnly<Range> = proof_only(Range {}),
 }
 
+pub spec fn Marker.stack_size(self) -> Int { @stack.size }
+
 pub spec fn Marker.is_idle(self) -> Bool {
   @is_drained() and @unsearched.is_empty() and every span in @backlog.spans { span == Span {} }
 }
@@ -74,7 +76,7 @@ pub spec fn is_marked(space: Space, census: Census, notes: Notes) -> Bool {
 }
 
 pub fn Marker.new(budget: Budget) -> Marker {
-  claim result.is_idle()
+  claim result.is_idle() and result.stack_size() == budget.mark_stack_size
 
   Marker {
     queue: Queue.new(),
