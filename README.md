@@ -173,9 +173,24 @@ fn main() {
 | all_tangled | 100% | any older object | 48 | 5 | 1.3 s |
 | dense | 100% | any 8 older objects | 48 | 19 | 6.5 s |
 
-Each rescan reads every live object, so a heap that's nearly all references can take longer still. A
-larger `notes_bytes` means fewer rescans. One large object that refers to 8 million shuffled items takes
-0.8 s, and the same items in 1,000 pieces take 0.7 s.
+One large object that refers to 8 million shuffled items takes 0.8 s, and the same items in 1,000 pieces
+take 0.7 s.
+
+**The collector's limit is a heap that's nearly all scattered references,** since each rescan reads every
+live object. With the defaults, a full heap of 256 MiB has paused for 11 seconds as a shuffled doubly
+linked list, and for 18 as objects of 63 random references. Those are the slowest shapes that we've timed
+at that size, and aren't a guarantee.
+
+A larger `notes_bytes` or `reserve_bytes` shortens those pauses, and leaves less room for objects. A larger
+`mark_stack_size` does little for them. bench/worst.stet gave these times, on a slower machine:
+
+| Options, as shares of the limit | Room for objects | Shuffled doubly linked list | 63 random references |
+|-|-:|-:|-:|
+| the defaults | 244 MiB | 18 s, 24 rescans | 32 s, 47 rescans |
+| notes of 10% | 223 MiB | 9 s, 5 rescans | 8 s, 7 rescans |
+| a reserve of 10% | 223 MiB | 10 s, 9 rescans | 9 s, 9 rescans |
+| both | 203 MiB | 7 s, 4 rescans | 6 s, 4 rescans |
+| a mark stack of 10% | 219 MiB | 15 s, 21 rescans | 28 s, 43 rescans |
 
 ## What's proved
 These hold for every heap, whatever is in it, large objects included:
