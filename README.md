@@ -53,6 +53,10 @@ fn main() {
 root, and read it again. A `Ref` from another heap panics too, as does an index that's out of range.
 Only `==` doesn't panic: an expired `Ref` is just unequal to every current one.
 
+**A set or map that's keyed by `Ref`s is good only until the next collection, and doesn't panic afterward.**
+It just says that it doesn't have an object's new `Ref`, even if the object didn't move. So build it again
+after each collection.
+
 **Making a heap writes all of its memory once,** which takes about 0.1 s for 256 MiB. The whole budget is
 then resident, with the reserve and the bookkeeping, and using the heap takes no more. So if memory is
 short, that shows at once, though Linux may end the program rather than let `Heap.new` fail. The system
@@ -259,6 +263,7 @@ markcopy.tests and the other files in tests/, it checks that:
 - a large object's last block shows the remainder as used, and `payload` panics for a large object
 - a heap whose reserve is changed after it has objects goes on to give the same reports, and the same
   words in the same places after each pass, as one that was made with that reserve
+- a set or map that's keyed by `Ref`s finds an object until the next collection, and then misses it
 - `after_pass` is called once for each pass, with the heap and the report that the claims are about
 - `Heap.new` asks its host for no more than the budget, tables included
 

@@ -34,7 +34,8 @@ pub type BadLimit = budgets.BadLimit
 pub type BadReserve = budgets.BadReserve
 
 // Refers to an object until the next collection, which moves it. Using the Ref after that panics,
-// so keep what you need in a root, and read it again. Using it with another heap panics too.
+// so keep what you need in a root, and read it again. Using it with another heap panics too. A set
+// or map that's keyed by Refs is also good only until then, but it just misses, and doesn't panic.
 pub type Ref { address: u32, epoch: Int }
 
 pub Ref is Equal

@@ -464,6 +464,17 @@ test "Refs from two heaps aren't equal" {
   expect own != foreign
 }
 
+test "a set or map keyed by Refs finds an object until the next collection, and then misses it" {
+  var heap = small_heap(4)
+  made = heap.allocate(0, each(1, 20))
+  heap.set_root(0, made)
+  (seen, names) = (Set.of([made]), Map.of_pairs([(made, "first")]))
+  expect heap.root(0) is some(same) and seen.has(same) and names.has(same)
+
+  _ = heap.collect()
+  expect heap.root(0) is some(kept) and not seen.has(kept) and not names.has(kept)
+}
+
 test "a reference can't be written over the payload" {
   message = refusal(() => {
     var heap = small_heap(2)
