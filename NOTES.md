@@ -1,11 +1,7 @@
 # Notes
 
 ## Open questions
-- **May the reserve be raised above the blocks that are free?** The ticket for `set_reserve` refuses only a
-  reserve that leaves no block for objects. But a raise that needs blocks with objects in them would break
-  rule 3, and rule 8 forbids collecting to make room. So that's refused too, as `:not_free`, and a runtime
-  that has used its reserve has to free enough before it can go back. The other way is to accept the
-  raise and weaken rule 3, so that the budget may show a reserve that isn't there yet.
+None.
 
 ## What must always hold
 1. A collection never loses or changes anything that I can still reach, and it frees all the rest.
@@ -40,3 +36,4 @@
 - A `Ref` that `after_pass` reads expires at the next pass.
 - A reserve that leaves no block for objects is refused as `:too_large`, even if it also isn't free,
   since collecting won't help.
+- A size that's negative or over 2^56 isn't a `Size`, so passing one panics in the caller.
