@@ -183,7 +183,7 @@ take 0.7 s.
 **The collector's limit is a heap that's nearly all scattered references,** since each rescan reads every
 live object. With the defaults, a full heap of 256 MiB has paused for 11 seconds as a shuffled doubly
 linked list, and for 18 as objects of 63 random references. Those are the slowest shapes that we've timed
-at that size, and aren't a guarantee.
+with that size and those options, and aren't a guarantee.
 
 A larger `notes_bytes` or `reserve_bytes` shortens those pauses, and leaves less room for objects. A larger
 `mark_stack_size` does little for them. bench/worst.stet gave these times, on a slower machine:
