@@ -271,8 +271,8 @@ test/memory.stet checks on Linux that a new heap's budget is resident, and that 
 each to within 1 MiB. It tries the default heap of 256 MiB, and smaller ones with every size of block.
 
 test/long_array.stet checks that overflowing the default mark stack doesn't stall a heap of 64 MiB.
-test/small_options.stet asks for no notes in a heap of 256 MiB, and checks that a list needs just one
-rescan. It also asks for a small mark stack, and checks that a long array takes at most five times as long.
+It also asks for a small mark stack in one of 256 MiB, and checks that takes at most five times as long.
+test/no_notes.stet asks for no notes in a heap of 256 MiB, and checks that a list needs just one rescan.
 test/large_objects.stet collects a picture of 200 MiB, and checks that one array of 8 million references
 takes at most twice as long as in pieces. test/reserve.stet uses up the reserve of a 256 MiB heap and
 restores it, and test/watching.sh checks that `after_pass` can't change the reserve. That `word` and

@@ -2,7 +2,7 @@
 
 import markcopy { Heap, Ref }
 import random
-import unix
+import ./helpers { check, timed_collection }
 
 const limit_bytes = 256 << 20
 const picture_words = 52_428_800
@@ -14,10 +14,6 @@ const max_slowdown = 2
 
 // Each shape is timed this often, and its best time counts.
 const tries = 3
-
-fn check(holds: Bool, what: Str) {
-  if not holds { panic("expected {what}") }
-}
 
 fn rooted(heap: Heap) -> Ref { heap.root(0) else panic("the root is set") }
 
@@ -60,21 +56,13 @@ fn array_of(edit heap: Heap, items: [Ref]) -> Ref {
   array
 }
 
-// Returns the live bytes and the milliseconds. It's CPU time, so that a busy machine doesn't fail
-// the test.
-fn timed_collection(edit heap: Heap) -> (Int, Int) {
-  start = unix.Process.read_clock(:thread)
-  report = heap.collect()
-  (report.live_bytes, (unix.Process.read_clock(:thread) - start) / 1_000_000)
-}
-
 fn milliseconds_for_array() -> Int {
   var heap = Heap.new(limit_bytes)
   items = shuffled_items(edit heap)
   made = array_of(edit heap, items)
   heap.set_root(0, made)
-  (live_bytes, milliseconds) = timed_collection(edit heap)
-  check(live_bytes == 160_000_004, "the array and its items to survive")
+  (report, milliseconds) = timed_collection(edit heap)
+  check(report.live_bytes == 160_000_004, "the array and its items to survive")
 
   array = rooted(heap)
   for i in 0..item_count {
@@ -91,8 +79,8 @@ fn milliseconds_for_pieces() -> Int {
   for piece in items.chunks(items_per_piece) { pieces.push(array_of(edit heap, piece)) }
   spine = array_of(edit heap, pieces)
   heap.set_root(0, spine)
-  (live_bytes, milliseconds) = timed_collection(edit heap)
-  check(live_bytes == 160_008_004, "the pieces and their items to survive")
+  (report, milliseconds) = timed_collection(edit heap)
+  check(report.live_bytes == 160_008_004, "the pieces and their items to survive")
   milliseconds
 }
 

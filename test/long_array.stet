@@ -1,18 +1,15 @@
-// Checks that a long array, kept in linked pieces, doesn't stall a heap with the default options.
+// Checks that a long array, kept in linked pieces, doesn't stall a heap whose mark stack overflows.
 // Each piece is wide, and its items are spread over the whole heap.
 
 import markcopy { Heap, Options, Ref }
-import unix
+import ./helpers { check, timed_collection }
 
-const limit_bytes = 64 << 20
-const piece_count = 500
 const items_per_piece = 8000
-const object_count = piece_count * (items_per_piece + 1)
 
-// How much slower than with a mark stack that can't overflow. It's usually under 2.
+// How much slower a collection may be with the smaller of two mark stacks.
 const max_slowdown = 5
 
-fn fill(edit heap: Heap) {
+fn fill_with_array(edit heap: Heap, piece_count: Size) {
   var items = List<Ref>()
   for _ in 0..piece_count * items_per_piece { items.push(heap.allocate(1, 0)) }
 
@@ -29,22 +26,42 @@ fn fill(edit heap: Heap) {
   }
 }
 
-// It's CPU time, so that a busy machine doesn't fail the test.
-fn milliseconds_to_collect(take heap: Heap) -> Int {
-  fill(edit heap)
-  start = unix.Process.read_clock(:thread)
-  report = heap.collect()
-  nanoseconds = unix.Process.read_clock(:thread) - start
-  if report.live_bytes != piece_count * (items_per_piece * 12 + 8) { panic("an item was lost") }
-  nanoseconds / 1_000_000
+fn milliseconds_for_array(take heap: Heap, piece_count: Size) -> Int {
+  fill_with_array(edit heap, piece_count)
+  (report, milliseconds) = timed_collection(edit heap)
+
+  // An item takes 8 bytes, and its slot 4. A piece also has a header and a link.
+  live_bytes = piece_count * (items_per_piece * 12 + 8)
+  check(report.live_bytes == live_bytes, "the pieces and their items to survive")
+  milliseconds
 }
 
-fn main() -> u8 {
-  by_default = milliseconds_to_collect(Heap.new(limit_bytes))
-  ample = milliseconds_to_collect(Heap.new(limit_bytes + object_count * 4, Options {
-    mark_stack_size: object_count,
-  }))
+// Compares the default mark stack with one that can't overflow. It's usually under twice as slow.
+fn check_default_stack() {
+  (limit_bytes, piece_count) = (64 << 20, 500)
+  by_default = milliseconds_for_array(Heap.new(limit_bytes), piece_count)
 
+  object_count = piece_count * (items_per_piece + 1)
+  heap = Heap.new(limit_bytes + object_count * 4, Options { mark_stack_size: object_count })
+  ample = milliseconds_for_array(heap, piece_count)
   Console.print("{by_default} ms by default, and {ample} ms with an ample mark stack")
-  if by_default <= ample * max_slowdown { 0 } else { 1 }
+  check(by_default <= ample * max_slowdown, "at most 5 times {ample} ms, not {by_default}")
+}
+
+// Compares what a request for a small mark stack gets with the default one.
+fn check_small_stack() {
+  (limit_bytes, piece_count) = (256 << 20, 2000)
+  by_default = milliseconds_for_array(Heap.new(limit_bytes), piece_count)
+
+  heap = Heap.new(limit_bytes, Options { mark_stack_size: 1024 })
+  budget = heap.budget
+  small = milliseconds_for_array(heap, piece_count)
+  Console.print("{by_default} ms by default, and {small} ms with a mark stack of 1,024")
+  check(small <= by_default * max_slowdown, "at most 5 times {by_default} ms, not {small}")
+  check(budget.mark_stack_size == 65_536 and budget.block_count == 8005, "a stack of 65,536")
+}
+
+fn main() {
+  check_default_stack()
+  check_small_stack()
 }

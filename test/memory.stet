@@ -5,6 +5,7 @@ import io
 import markcopy { Heap, Options }
 import random
 import unix
+import ./helpers { check, fill_with_list }
 
 const mebibyte = 1 << 20
 
@@ -13,10 +14,6 @@ const max_rounding = 14 * 2 * mebibyte
 
 // Three heaps for each of the 14 sizes of block.
 const drawn_count = 42
-
-fn check(holds: Bool, what: Str) {
-  if not holds { panic("expected {what}") }
-}
 
 // Linux counts the pages when this file is read. Its other figures may lag.
 fn resident_bytes() -> Int {
@@ -29,15 +26,6 @@ fn resident_bytes() -> Int {
   panic("there's no line for Rss")
 }
 
-// Adds to the list in root 0 until the heap is full.
-fn fill(edit heap: Heap, payload_words: Size) {
-  loop {
-    node = heap.allocate(1, payload_words) catch :full { return }
-    heap.set_ref(node, 0, heap.root(0))
-    heap.set_root(0, node)
-  }
-}
-
 fn check_default_heap() {
   before = resident_bytes()
   var heap = Heap.new(256 * mebibyte)
@@ -45,7 +33,7 @@ fn check_default_heap() {
   check(made - before >= 255 * mebibyte, "a new heap to take 255 MiB, not {made - before} bytes")
 
   heap.set_reserve(0)
-  fill(edit heap, payload_words: 6)
+  _ = fill_with_list(edit heap, payload_words: 6)
   _ = heap.collect()
   more = resident_bytes() - made
   check(more < mebibyte, "using it to take under 1 MiB more, not {more} bytes")
@@ -77,11 +65,11 @@ fn check_drawn_heap(seed: Size) {
   array = heap.allocate(heap.budget.block_count * options.block_bytes / 64, 0)
   heap.set_root(heap.budget.root_count - 1, array)
   for i in 0..heap.ref_count(array) { heap.set_ref(array, i, heap.allocate(1, 0)) }
-  fill(edit heap, payload_words: options.block_bytes / 4)
+  _ = fill_with_list(edit heap, payload_words: options.block_bytes / 4)
   _ = heap.collect()
 
   heap.set_reserve(0)
-  fill(edit heap, payload_words: 2)
+  _ = fill_with_list(edit heap, payload_words: 2)
   more = resident_bytes() - made
   check(more < mebibyte, "using {options} to take under 1 MiB more, not {more} bytes")
   check(heap.free_blocks() == 1, "the list to fill the heap")
