@@ -1,24 +1,7 @@
 import random
-import runtime
 import sim
-import tasks
-
-// A heap of 20 small blocks can't need this many notes.
-const ample_notes_bytes = 4096
-
-// A heap of `block_count` blocks of 16 words. By default, one of them is the reserve.
-fn small_heap(block_count: Int, notes_bytes: Size = 0, reserve_bytes: Size = 64) -> Heap {
-  options = Options {
-    block_bytes: 64,
-    reserve_bytes,
-    notes_bytes,
-    root_count: 8,
-    mark_stack_size: 8,
-  }
-
-  heap = Heap.new(1024 + 64 + notes_bytes + block_count * (64 + 60), options)
-  expect heap.budget.block_count == block_count
-  heap
+import ./tests/helpers {
+  Call, ample_notes_bytes, bad_ref, bad_slot, bad_word, refusal, rooted, small_heap,
 }
 
 test "a new object is blank, and keeps what's written to it" {
@@ -154,7 +137,7 @@ test "notes that overflow while a copy is scanned also fall back to a rescan" {
   var rescanned = List<Bool>()
   _ = heap.collect_watching((between, pass) => {
     rescanned.push(pass.rescanned)
-    moved = between.root(0) else panic("the root is set")
+    moved = rooted(between, 0)
     for i in 0..3 {
       expect between.ref(moved, i) is some(target) and between.payload(target)[0] == i + 1
     }
@@ -178,7 +161,7 @@ test "the largest array that fits in a block keeps all of its items" {
   }
 
   expect heap.collect().live_bytes == (128 << 10) + 32_767 * 12
-  moved = heap.root(0) else panic("the root is set")
+  moved = rooted(heap, 0)
   for i in 0..32_767 {
     item = heap.ref(moved, i) else panic("every item is set")
     expect heap.payload(item) == [u32(i)] and heap.ref(item, 0) == moved
@@ -362,55 +345,15 @@ test "the budget accounts for every byte that a heap asks its host for" {
   expect taken < with_record <= budget.total_bytes()
 }
 
-// The message that `misuse` panics with, or none if it's allowed.
-fn refusal(misuse: fn() fails BadLimit | NoRoom) -> Text? {
-  sim.allow_panics(1)
-  tasks.isolated(() => misuse()) catch tasks.StopReport(_) { return runtime.last_stop()?.message }
-  none
-}
-
-const bad_ref = "a Ref is from another heap, or was kept across a collection"
-
-// Each place where a heap is given a Ref.
-type Use =
-  | set_root
-  | ref_count
-  | ref
-  | set_ref_holder
-  | set_ref_target
-  | payload
-  | payload_words
-  | word
-  | set_word
-  | stretch
-  | block_of
-
-// `good` and `tried` both have a reference.
-fn Use.apply(self, edit heap: Heap, good: Ref, tried: Ref) {
-  match self {
-    :set_root => heap.set_root(1, tried)
-    :ref_count => _ = heap.ref_count(tried)
-    :ref => _ = heap.ref(tried, 0)
-    :set_ref_holder => heap.set_ref(tried, 0, good)
-    :set_ref_target => heap.set_ref(good, 0, tried)
-    :payload => _ = heap.payload(tried).size
-    :payload_words => _ = heap.payload_words(tried)
-    :word => _ = heap.word(tried, 0)
-    :set_word => heap.set_word(tried, 0, 1)
-    :stretch => _ = heap.stretch(tried, 0).size
-    :block_of => _ = heap.block_of(tried)
-  }
-}
-
 test "a Ref that was kept across a collection is refused" {
-  (is_rooted, use) = (each(false, true), each(Use.all))
+  (is_rooted, call) = (each(false, true), each(Call.all))
   message = refusal(() => {
     var heap = small_heap(2)
     stale = heap.allocate(1, 0)
     if is_rooted { heap.set_root(0, stale) }
     _ = heap.collect()
     fresh = heap.allocate(1, 0)
-    use.apply(edit heap, fresh, stale)
+    call.make(edit heap, stale, other: fresh)
   })
 
   expect message == bad_ref
@@ -423,7 +366,7 @@ test "a Ref that's read after a pass lasts just until the next one" {
     var heap = small_heap(5), kept = List<Ref>()
     _ = fill_with_list(edit heap, keep_every: 1)
     _ = heap.collect_watching((between, _) => {
-      kept.push(between.root(0) else panic("the root is set"))
+      kept.push(rooted(between, 0))
       if kept.size == used_at + 1 { _ = between.ref_count(kept[read_at]) }
     })
 
@@ -436,23 +379,23 @@ test "a Ref that's read after a pass lasts just until the next one" {
 
 // The foreign object's address is that of one of this heap's objects, or is inside it.
 test "a Ref from another heap is refused, even if both have done the same things" {
-  (padding, use) = (each(0, 2), each(Use.all))
+  (padding, call) = (each(0, 2), each(Call.all))
   message = refusal(() => {
     var heap = small_heap(2), other = small_heap(2)
     own = heap.allocate(1, 8)
     for _ in 0..padding { _ = other.allocate(0, 0) }
-    use.apply(edit heap, own, other.allocate(1, 8))
+    call.make(edit heap, other.allocate(1, 8), other: own)
   })
 
   expect message == bad_ref
 }
 
 // A test with a parameter gets generated results from ports, as a user's own tests would.
-test "a Ref from another heap is refused in a generated test too" (use: Use) {
+test "a Ref from another heap is refused in a generated test too" (call: Call) {
   message = refusal(() => {
     var heap = small_heap(2), other = small_heap(2)
     own = heap.allocate(1, 8)
-    use.apply(edit heap, own, other.allocate(1, 8))
+    call.make(edit heap, other.allocate(1, 8), other: own)
   })
 
   expect message == bad_ref
@@ -482,28 +425,16 @@ test "a reference can't be written over the payload" {
     heap.set_ref(holder, 1, holder)
   })
 
-  expect message == "the object has no reference with that index"
-}
-
-const bad_word = "the object has no payload word with that index"
-
-// The calls that take an index into a payload.
-type Access = word | set_word | stretch
-
-fn Access.apply(self, edit heap: Heap, holder: Ref, index: Size) {
-  match self {
-    :word => _ = heap.word(holder, index)
-    :set_word => heap.set_word(holder, index, 1)
-    :stretch => _ = heap.stretch(holder, index).size
-  }
+  expect message == bad_slot
 }
 
 test "an index past the payload is refused" {
-  (payload_words, beyond, access) = (each(0, 3), each(0, 1, 1 << 32), each(Access.all))
+  (payload_words, beyond) = (each(0, 3), each(0, 1, 1 << 32))
+  call = each(Call.all.filter(call => call.takes_word_index))
   message = refusal(() => {
     var heap = small_heap(2)
     holder = heap.allocate(1, payload_words)
-    access.apply(edit heap, holder, payload_words + beyond)
+    call.make(edit heap, holder, other: holder, index: payload_words + beyond)
   })
 
   expect message == bad_word

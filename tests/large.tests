@@ -1,40 +1,14 @@
 // Objects that are larger than a block, as an importer sees them.
 
-import markcopy { BadLimit, Heap, NoRoom, Options, Ref }
-import runtime
-import sim
-import tasks
-
-// Ten blocks of 16 words, of which one is the reserve.
-fn small_heap(notes_bytes: Size = 4096, mark_stack_size: Size = 64) -> Heap {
-  options = Options {
-    block_bytes: 64,
-    reserve_bytes: 64,
-    notes_bytes,
-    root_count: 2,
-    mark_stack_size,
-  }
-
-  heap = Heap.new(1024 + (2 + mark_stack_size) * 4 + notes_bytes + 10 * (64 + 60), options)
-  expect heap.budget.block_count == 10 and heap.budget.reserve_blocks == 1
-  heap
-}
-
-fn rooted(heap: Heap, index: Size) -> Ref { heap.root(index) else panic("the root is set") }
+import markcopy { Heap, Ref }
+import ./helpers { Call, bad_ref, bad_slot, bad_word, refusal, roomy_heap, rooted, small_heap }
 
 fn words(heap: Heap, holder: Ref) -> List<u32> {
   List.filled_by(heap.payload_words(holder), i => heap.word(holder, i))
 }
 
-// The message that `misuse` panics with, or none if it's allowed.
-fn refusal(misuse: fn() fails BadLimit | NoRoom) -> Text? {
-  sim.allow_panics(1)
-  tasks.isolated(() => misuse()) catch tasks.StopReport(_) { return runtime.last_stop()?.message }
-  none
-}
-
 fn used_after_making(payload_words: Size) -> List<Int> {
-  var heap = small_heap()
+  var heap = roomy_heap(reserve_bytes: 64)
   expect heap.block_of(heap.allocate(0, payload_words)) == 0
   used = List.filled_by(10, block => heap.used_bytes_in(block)).filter(bytes => bytes > 0)
   expect heap.free_blocks() == 10 - used.size
@@ -48,7 +22,7 @@ test used_after_making {
 }
 
 test "an object that even an empty heap couldn't hold is too large for the heap" {
-  var heap = small_heap()
+  var heap = roomy_heap(reserve_bytes: 64)
   if each(false, true) { _ = heap.allocate(0, 143) }
   free = heap.free_blocks()
   expect heap.allocate(0, 144) fails :larger_than_heap
@@ -57,7 +31,7 @@ test "an object that even an empty heap couldn't hold is too large for the heap"
 }
 
 test "small objects go on filling their block after a large one is made" {
-  var heap = small_heap()
+  var heap = roomy_heap(reserve_bytes: 64)
   first = heap.allocate(0, 0)
   expect heap.allocate(0, 143) fails :full
   expect heap.allocate(0, 127) succeeds
@@ -67,7 +41,7 @@ test "small objects go on filling their block after a large one is made" {
 
 // Leaves two large objects in the roots, with free blocks between them and after them.
 fn scattered_heap() -> Heap {
-  var heap = small_heap()
+  var heap = roomy_heap(reserve_bytes: 64)
   objects = List.filled_by(4, _ => heap.allocate(0, 31))
   for holder in objects {
     for i in 0..31 { heap.set_word(holder, i, 0xffff_ffff) }
@@ -96,35 +70,35 @@ test "a large object is made of scattered blocks" {
   }
 }
 
-type Misuse = word | set_word | stretch | ref | set_ref | payload
-
-fn refusal_of(misuse: Misuse) -> Text? {
+// The object has 79 words of payload, and no references.
+fn refusal_of(call: Call, index: Size) -> Text? {
   refusal(() => {
     var heap = scattered_heap()
     holder = heap.allocate(0, 79)
-    match misuse {
-      :word => _ = heap.word(holder, 79)
-      :set_word => heap.set_word(holder, 79, 1)
-      :stretch => _ = heap.stretch(holder, 79).size
-      :ref => _ = heap.ref(holder, 0)
-      :set_ref => heap.set_ref(holder, 0, holder)
-      :payload => _ = heap.payload(holder).size
-    }
+    call.make(edit heap, holder, other: holder, index: index)
   })
 }
 
+const large_payload =
+  "a large object's payload isn't in one piece, so use `stretch`, `word` or `set_word`"
+
 test refusal_of {
-  :word     => "the object has no payload word with that index"
-  :set_word => "the object has no payload word with that index"
-  :stretch  => "the object has no payload word with that index"
-  :ref      => "the object has no reference with that index"
-  :set_ref  => "the object has no reference with that index"
-  :payload  => "a large object's payload isn't in one piece, so use `stretch`, `word` or `set_word`"
+  :word, 79          => bad_word
+  :set_word, 79      => bad_word
+  :stretch, 79       => bad_word
+  :ref, 0            => bad_slot
+  :set_ref_holder, 0 => bad_slot
+  :payload, 0        => large_payload
 }
 
 test "a table's references are right after each pass, by notes or by rescanning" {
   is_ample = each(true, false)
-  var heap = if is_ample { small_heap() } else { small_heap(notes_bytes: 0, mark_stack_size: 0) }
+  var heap = if is_ample {
+    roomy_heap(reserve_bytes: 64)
+  } else {
+    small_heap(10, mark_stack_size: 0)
+  }
+
   made = heap.allocate(40, 0)
   heap.set_root(0, made)
   for k in 0..12 {
@@ -165,7 +139,7 @@ fn make_cycle(edit heap: Heap) -> List<Ref> {
 }
 
 test "a cycle of large objects is kept until nothing reaches it" {
-  var heap = small_heap()
+  var heap = roomy_heap(reserve_bytes: 64)
   _ = make_cycle(edit heap)
   kept = heap.collect()
   expect kept.passes == 1 and kept.live_bytes == 176 and kept.freed_blocks == 0
@@ -179,11 +153,11 @@ test "a cycle of large objects is kept until nothing reaches it" {
 test "a Ref to a large object expires, though the object doesn't move" {
   which = each(0, 1)
   message = refusal(() => {
-    var heap = small_heap()
+    var heap = roomy_heap(reserve_bytes: 64)
     cycle = make_cycle(edit heap)
     _ = heap.collect()
     _ = heap.ref_count(cycle[which])
   })
 
-  expect message == "a Ref is from another heap, or was kept across a collection"
+  expect message == bad_ref
 }

@@ -308,11 +308,13 @@ fn change_reserve(edit heap: Heap, graph: Graph, edit rng: Rng) {
   expect expect_same(heap, graph) == places and heap.free_blocks() == free_blocks
 }
 
-fn run_both(seed: u64, large_chance: F64) {
+fn run_both(seed: u64, large_chance: F64, changes_reserve: Bool = false) {
   var rng = random.new(seed), graph = Graph {}
   var heap = random_heap(edit rng)
   for _ in 0..4 {
+    if changes_reserve { change_reserve(edit heap, graph, edit rng) }
     mutate(edit heap, edit graph, edit rng, large_chance)
+    if changes_reserve { change_reserve(edit heap, graph, edit rng) }
     collect_both(edit heap, edit graph)
   }
 }
@@ -329,12 +331,5 @@ test "so does a heap with a few large objects, or with many" (seed: u64, has_man
 
 test "so does a heap whose reserve keeps changing" (seed: u64, has_large: Bool) {
   set_time_limit(120s)
-  var rng = random.new(seed), graph = Graph {}
-  var heap = random_heap(edit rng)
-  for _ in 0..4 {
-    change_reserve(edit heap, graph, edit rng)
-    mutate(edit heap, edit graph, edit rng, large_chance: if has_large { 0.1 } else { 0.0 })
-    change_reserve(edit heap, graph, edit rng)
-    collect_both(edit heap, edit graph)
-  }
+  run_both(seed, large_chance: if has_large { 0.1 } else { 0.0 }, changes_reserve: true)
 }

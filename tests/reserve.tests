@@ -1,21 +1,7 @@
 // Changing the reserve of a running heap, as an importer sees it.
 
-import markcopy { BadReserve, Heap, Options, Ref }
-
-// Ten blocks of 16 words, of which three are the reserve.
-fn small_heap() -> Heap {
-  options = Options {
-    block_bytes: 64,
-    reserve_bytes: 192,
-    notes_bytes: 4096,
-    root_count: 16,
-    mark_stack_size: 64,
-  }
-
-  heap = Heap.new(1024 + (16 + 64) * 4 + 4096 + 10 * (64 + 60), options)
-  expect heap.budget.block_count == 10 and heap.budget.reserve_blocks == 3
-  heap
-}
+import markcopy { BadReserve, Heap, Ref }
+import ./helpers { roomy_heap }
 
 // It takes just one block.
 fn filler(edit heap: Heap) -> Ref { heap.allocate(0, 15) }
@@ -28,7 +14,7 @@ fn fill_up(edit heap: Heap, count: Size) -> List<Ref> {
 }
 
 test "a lower reserve makes room at once, and keeps the objects and their Refs" {
-  var heap = small_heap()
+  var heap = roomy_heap()
   first = fill_up(edit heap, 7)
   for i, ref in first { heap.payload(ref).fill(u32(i + 1)) }
   total = heap.budget.total_bytes()
@@ -42,7 +28,7 @@ test "a lower reserve makes room at once, and keeps the objects and their Refs" 
 }
 
 test "a reserve is rounded down, is at least one block, and leaves one for objects" {
-  var heap = small_heap()
+  var heap = roomy_heap()
   for (bytes, blocks) in [(0, 1), (63, 1), (127, 1), (128, 2), (639, 9)] {
     heap.set_reserve(bytes)
     expect heap.budget.reserve_blocks == blocks
@@ -55,7 +41,7 @@ test "a reserve is rounded down, is at least one block, and leaves one for objec
 }
 
 test "a higher reserve makes the heap full sooner" {
-  var heap = small_heap()
+  var heap = roomy_heap()
   for _ in 0..2 { _ = filler(edit heap) }
   heap.set_reserve(320)
   _ = fill_up(edit heap, 3)
@@ -63,7 +49,7 @@ test "a higher reserve makes the heap full sooner" {
 }
 
 test "the reserve decides which objects are too large for the heap" {
-  var heap = small_heap()
+  var heap = roomy_heap()
   expect heap.allocate(0, 112) fails :larger_than_heap
 
   (reserve_bytes, largest) = each((64, 143), (320, 79))
@@ -73,7 +59,7 @@ test "the reserve decides which objects are too large for the heap" {
 }
 
 test "a reserve lasts through collections, until it's set again" {
-  var heap = small_heap()
+  var heap = roomy_heap()
   for i, ref in fill_up(edit heap, 7) { heap.set_root(i, ref) }
   expect heap.collect().passes == 3
 
@@ -92,7 +78,7 @@ test "a reserve lasts through collections, until it's set again" {
 }
 
 test "a reserve that isn't free is refused, until a collection frees it" {
-  var heap = small_heap()
+  var heap = roomy_heap()
   heap.set_reserve(64)
   garbage = fill_up(edit heap, 9)
   budget = heap.budget
@@ -105,7 +91,7 @@ test "a reserve that isn't free is refused, until a collection frees it" {
 }
 
 test "the reserve can take every free block, and small objects go on filling theirs" {
-  var heap = small_heap()
+  var heap = roomy_heap()
   _ = heap.allocate(0, 31)
   first = heap.allocate(0, 7)
   expect heap.set_reserve(8 * 64) fails :not_free
