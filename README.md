@@ -252,7 +252,7 @@ folders named proofs/ hold the rest of the argument. `stet doc FILE --code` show
 ## What's only tested
 tests/model.tests runs random programs on a heap and on a plain graph, with reserves, notes and mark
 stacks down to the smallest, with large objects or without, and with a reserve that changes. With
-markcopy.tests and the other files in tests/, it checks that:
+the other .tests files, it checks that:
 - the rest of the report is exact, and so is each pass's. That includes the true peak, even when the
   notes overflow, and what large objects add to it and to the live bytes and the freed blocks
 - a pass rescans just when its window's notes were dropped

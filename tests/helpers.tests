@@ -82,3 +82,31 @@ pub fn Call.make(self, edit heap: Heap, tried: Ref, other: Ref, index: Size = 0)
     :block_of => _ = heap.block_of(tried)
   }
 }
+
+// Fills the heap with objects of 4 words, and links every `keep_every`th one into a list from root
+// 0, newest first. Returns the numbers in that list.
+pub fn fill_with_list(edit heap: Heap, keep_every: Int) -> List<u32> {
+  var kept = List<u32>(), number: u32 = 0
+  loop {
+    node = heap.allocate(1, 2) catch _ { return kept.reversed() }
+    heap.payload(node)[0] = number
+    if number % keep_every == 0 {
+      heap.set_ref(node, 0, heap.root(0))
+      heap.set_root(0, node)
+      kept.push(number)
+    }
+
+    number += 1
+  }
+}
+
+// The numbers in the list that `fill_with_list` made.
+pub fn listed(heap: Heap) -> List<u32> {
+  var numbers = List<u32>(), next = heap.root(0)
+  while next is some(node) {
+    numbers.push(heap.payload(node)[0])
+    next = heap.ref(node, 0)
+  }
+
+  numbers
+}
