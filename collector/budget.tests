@@ -19,6 +19,21 @@ test "the smallest heap has one block for objects and one in reserve" {
   expect Budget.new(least - 1, options) fails :too_small
 }
 
+test "the smallest limit for the default options is 73,208 bytes" {
+  budget = Budget.new(73_208)
+  expect budget.block_count == 2 and budget.reserve_blocks == 1
+  expect budget.notes_bytes == 1408 and budget.mark_stack_size == 1024
+  expect budget.total_bytes() == 73_208
+  expect Budget.new(73_207) fails :too_small
+}
+
+test "a limit that's refused says why" {
+  expect "{BadLimit.too_small}"
+    == "the limit leaves no block for objects after the reserve and the bookkeeping"
+  expect "{BadLimit.too_large}"
+    == "the limit is over 16 GiB, which is all that a 32-bit reference can reach"
+}
+
 test "the reserve and the notes are rounded down" {
   budget = Budget.new(1 << 20, Options { block_bytes: 1024, reserve_bytes: 3071, notes_bytes: 191 })
   expect budget.reserve_blocks == 2 and budget.notes_bytes == 128

@@ -1,6 +1,7 @@
 // Making small objects, and reading and writing them.
 
-import ./helpers { small_heap }
+import markcopy { NoRoom }
+import ./helpers { roomy_heap, rooted, small_heap }
 
 test "a new object is blank, and keeps what's written to it" {
   var heap = small_heap(2)
@@ -44,4 +45,29 @@ test "allocation leaves the reserve alone" {
   expect heap.allocate(0, 1) succeeds
   expect heap.allocate(0, 0) fails :full
   expect heap.free_blocks() == 1
+}
+
+test "an allocation that fails says why" {
+  expect "{NoRoom.full}" == "the heap is full"
+  expect "{NoRoom.larger_than_heap}"
+    == "the object is too large for the heap, even when that's empty"
+}
+
+test "after a collection, objects go on filling the last survivor's block" {
+  var heap = roomy_heap()
+  _ = heap.allocate(0, 7)
+  made = heap.allocate(1, 2)
+  heap.set_ref(made, 0, made)
+  heap.set_root(0, made)
+  heap.set_root(15, made)
+
+  report = heap.collect()
+  expect report.passes == 1 and report.live_bytes == 16 and report.freed_blocks == 0
+  expect report.peak_bytes == 1880
+  survivor = rooted(heap, 0)
+  expect heap.root(15) == survivor and heap.ref(survivor, 0) == survivor
+
+  block = heap.block_of(heap.allocate(0, 11))
+  expect block == heap.block_of(survivor)
+  expect heap.used_bytes_in(block) == 64 and heap.free_blocks() == 9
 }

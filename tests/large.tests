@@ -70,6 +70,18 @@ test "a large object is made of scattered blocks" {
   }
 }
 
+test "a payload can begin in a later block than its header" {
+  var heap = roomy_heap()
+  holder = heap.allocate(20, 20)
+  expect [0, 1, 2].map(block => heap.used_bytes_in(block)) == [64, 64, 36]
+  expect heap.stretch(holder, 0).size == 11 and heap.stretch(holder, 11).size == 9
+
+  heap.stretch(holder, 0).fill(1)
+  heap.stretch(holder, 11).fill(2)
+  expect heap.word(holder, 10) == 1 and heap.word(holder, 11) == 2
+  for i in 0..20 { expect heap.ref(holder, i) is none }
+}
+
 // The object has 79 words of payload, and no references.
 fn refusal_of(call: Call, index: Size) -> Text? {
   refusal(() => {

@@ -1,7 +1,9 @@
 // Refs that have expired or are another heap's, and indexes that are out of range.
 
 import markcopy { Ref }
-import ./helpers { Call, bad_ref, bad_slot, bad_word, fill_with_list, refusal, rooted, small_heap }
+import ./helpers {
+  Call, bad_ref, bad_slot, bad_word, fill_with_list, refusal, roomy_heap, rooted, small_heap,
+}
 
 test "a Ref that was kept across a collection is refused" {
   (is_rooted, call) = (each(false, true), each(Call.all))
@@ -65,6 +67,17 @@ test "Refs from two heaps aren't equal" {
   expect own != foreign
 }
 
+test "expired Refs can be compared, and equal each other but no current one" {
+  var heap = roomy_heap()
+  made = heap.allocate(20, 20)
+  heap.set_root(0, made)
+  (was_read, block) = (rooted(heap, 0), heap.block_of(made))
+  _ = heap.collect()
+  current = rooted(heap, 0)
+  expect made == was_read and made != current and was_read != current
+  expect heap.block_of(current) == block
+}
+
 test "a set or map keyed by Refs finds an object until the next collection, and then misses it" {
   var heap = small_heap(4)
   made = heap.allocate(0, each(1, 20))
@@ -96,4 +109,25 @@ test "an index past the payload is refused" {
   })
 
   expect message == bad_word
+}
+
+test "the last root and the last block can be used" {
+  var heap = roomy_heap()
+  expect heap.budget.limit_bytes == 6488
+  expect heap.root(15) is none and heap.used_bytes_in(9) == 0
+  made = heap.allocate(0, 0)
+  heap.set_root(15, made)
+  expect heap.root(15) == made
+}
+
+test "a root or a block past the last is refused" {
+  expect refusal(() => { _ = roomy_heap().root(16) }) is not none
+  expect refusal(() => { _ = roomy_heap(root_count: 0).root(0) }) is not none
+  expect refusal(() => { _ = roomy_heap().used_bytes_in(10) }) is not none
+  message = refusal(() => {
+    var heap = roomy_heap()
+    heap.set_root(16, none)
+  })
+
+  expect message is not none
 }

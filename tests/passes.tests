@@ -1,6 +1,6 @@
 // A collection's passes, and the peaks that they report.
 
-import ./helpers { fill_with_list, listed, small_heap }
+import ./helpers { fill_with_list, listed, roomy_heap, small_heap }
 
 test "each pass reuses the blocks that the last one emptied, so the windows grow" {
   var heap = small_heap(15)
@@ -33,6 +33,18 @@ test "a heap that's all garbage needs no pass, and its memory comes back blank" 
 
   fresh = heap.allocate(3, 12)
   expect heap.ref(fresh, each(0..3)) is none and heap.payload(fresh).all(word => word == 0)
+}
+
+test "a heap with no roots keeps nothing" {
+  var heap = roomy_heap(root_count: 0), watched = 0
+  expect heap.budget.limit_bytes == 6424
+  cycle = heap.allocate(1, 0)
+  heap.set_ref(cycle, 0, cycle)
+  _ = heap.allocate(0, 20)
+
+  report = heap.collect_watching((_, _) => { watched += 1 })
+  expect report.passes == 0 and report.live_bytes == 0 and report.freed_blocks == 3
+  expect report.peak_bytes == 1880 and watched == 0 and heap.free_blocks() == 10
 }
 
 test "the peak counts the window's copies and the notes" {
