@@ -11,20 +11,20 @@ import ./collector/census {
   Census, Tally, counts_are_kept, marked_words, settled, zero_means_unmarked,
 }
 import ./collector/copying { Outset, copy_window }
-import ./collector/image { Image, blank_object_is_sound }
-import ./collector/layout { Object, offset_in_portion }
 import ./collector/marker { Marker, is_collecting }
 import ./collector/notes { Notes }
 import ./collector/object { null }
-import ./collector/packing { after_object }
+import ./collector/proofs/stage {
+  Stage, evacuated_heap_is_sound, repaired_heap_has_graph, swept_heap_is_steady,
+}
 import ./collector/release
 import ./collector/repair { Plan }
 import ./collector/resident
 import ./collector/space { Space, word_is_located }
-import ./collector/stage {
-  Stage, evacuated_heap_is_sound, repaired_heap_has_graph, swept_heap_is_steady,
-}
 import ./collector/window { Window, is_sure_to_fit, window_size }
+import ./promises/image { Image, blank_object_is_sound }
+import ./promises/layout { Object, offset_in_portion }
+import ./promises/packing { after_object }
 
 pub type BlockBytes = budgets.BlockBytes
 

@@ -20,6 +20,9 @@ pub const record_bytes = 1024
 // An object's header has two counts of 15 bits, so a block holds at most 2^15 words.
 pub type BlockBytes = Int where 16 <= it <= 128 << 10 and it.is_power_of_two()
 
+// How far an address is shifted to give its block.
+pub type Shift = Int where 0 <= it <= 15
+
 pub data Options {
   // An object that's larger than a block takes whole blocks, and is never moved.
   block_bytes: BlockBytes = 32 << 10,

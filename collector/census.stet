@@ -3,9 +3,9 @@
 
 part proofs/census
 
-import ./layout { Layout, word_at }
 import ./object { marked, null }
 import ./resident
+import ../promises/layout { Layout, word_at }
 
 // The rank of a block that this collection won't evacuate, or not again: a free one, a large
 // object's, or one that holds copies. It's above every other rank.

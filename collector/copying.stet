@@ -5,11 +5,11 @@ part proofs/copying
 import ./census {
   Census, Tally, counts_differ_at, marked_words, rank_of, settled, zero_means_unmarked,
 }
-import ./layout { Layout, Object, next_is_object }
 import ./object { marked }
+import ./proofs/stage { Stage }
 import ./space { Space }
-import ./stage { Stage }
 import ./window { after_tally, estimate, is_at_least, is_sure_to_fit }
+import ../promises/layout { Layout, Object, next_is_object }
 
 pub spec fn blocks_with_survivors(tallies: [Tally]) -> Int {
   tallies.count(tally => tally.live_words > 0)

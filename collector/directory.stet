@@ -5,9 +5,9 @@
 
 part proofs/directory
 
-import ./layout { Layout, Portion, Shift, block_at, blocks_for, portion_at }
 import ./object { null }
 import ./resident
+import ../promises/layout { Layout, Portion, block_at, blocks_for, portion_at }
 
 // One block of a large object. `head` is the object's first block, which has its header.
 pub data Piece { block: u32 = 0, head: u32 = 0 }

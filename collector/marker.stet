@@ -8,13 +8,13 @@ part proofs/marker
 import ./backlog { Backlog, Span }
 import ./budget { Budget }
 import ./census { Census, needs_note, rank_of, settled, tallies_follow_header }
-import ./image { Image, closed_set_has_all_reached, roots_are_reached, target_is_reached }
-import ./layout { Layout, Object, next_is_object, word_at }
 import ./notes { Notes }
 import ./object { deferred, marked, null }
 import ./queue { Queue }
 import ./resident
 import ./space { Space }
+import ../promises/image { Image, closed_set_has_all_reached, roots_are_reached, target_is_reached }
+import ../promises/layout { Layout, Object, next_is_object, word_at }
 
 pub type Marker {
   queue: Queue,

@@ -2,11 +2,11 @@
 
 import ./census { Census, counts_are_kept, rank_of, settled }
 import ./copying { blocks_with_survivors }
-import ./layout { Layout, no_object }
 import ./notes { Notes }
+import ./proofs/stage { Stage }
 import ./space { Space }
-import ./stage { Stage }
 import ./window { Window }
+import ../promises/layout { Layout, no_object }
 
 // A block with no survivors needs no pass, and releasing it first makes the windows larger.
 pub fn dead_blocks(edit space: Space, edit census: Census) {

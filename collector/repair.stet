@@ -11,12 +11,12 @@ part proofs/repair, proofs/repair_by_notes
 import ./census { Census, rank_of, settled }
 import ./copying { Outset }
 import ./directory { Directory }
-import ./layout { Layout, next_is_object, turn_at, word_at }
 import ./notes { Notes }
 import ./object { marked, null }
+import ./proofs/stage { Stage }
 import ./space { Position, Space }
-import ./stage { Stage }
 import ./window { Window }
+import ../promises/layout { Layout, next_is_object, turn_at, word_at }
 
 // A scan redirects this many slots at a time, so that their cache misses overlap.
 const batch_size = 64

@@ -3,16 +3,16 @@
 
 part large, proofs/large
 
-import ./budget { Budget, word_bytes }
+import ./budget { Budget, Shift, word_bytes }
 import ./directory { Directory, Dropping, Entry, Piece, piece_is_listed }
-import ./image { Image }
-import ./layout {
-  Block, Layout, Object, Portion, Shift, blocks_for, no_object, no_portion, offset_in_portion,
+import ./object { marked, null }
+import ./resident
+import ../promises/image { Image }
+import ../promises/layout {
+  Block, Layout, Object, Portion, blocks_for, no_object, no_portion, offset_in_portion,
   offsets_are_in_object, block_at, start_at, turn_at, word_at, words_per_block,
 }
-import ./object { marked, null }
-import ./packing { Left, after_object }
-import ./resident
+import ../promises/packing { Left, after_object }
 
 // How far ahead a walk through a block prefetches.
 const lookahead_words = 512

@@ -4,8 +4,8 @@
 // a gap there. The gap is smaller than that object, so each block's largest survivor bounds it.
 
 import ./census { Tally }
-import ./packing { Left, after_block, after_window }
 import ./space { Spare }
+import ../promises/packing { Left, after_block, after_window }
 
 // The blocks that one pass evacuates, as a range of ranks.
 pub data Window { start: Size, end: Size }

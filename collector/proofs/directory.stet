@@ -2,6 +2,8 @@
 
 part of directory
 
+import ../budget { Shift }
+
 pub spec fn Directory.piece(self, place: Int) -> Piece {
   if 0 <= place < @list.size { @list[place] } else { Piece {} }
 }

@@ -1,14 +1,14 @@
 // A heap partway through its evacuation, and what holds of it then. None of this is built.
 
-import ./census { Census, counts_are_kept, needs_note, rank_of, settled }
-import ./image {
+import ../census { Census, counts_are_kept, needs_note, rank_of, settled }
+import ../marker { is_marked }
+import ../notes { Notes }
+import ../object { deferred, marked, null }
+import ../space { Space }
+import ../../promises/image {
   Image, closed_set_has_all_reached, keeps_reachable_large, roots_are_reached, target_is_reached,
 }
-import ./layout { Layout, word_at }
-import ./marker { is_marked }
-import ./notes { Notes }
-import ./object { deferred, marked, null }
-import ./space { Space }
+import ../../promises/layout { Layout, word_at }
 
 pub spec data Stage {
   layout: Layout,

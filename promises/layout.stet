@@ -1,9 +1,10 @@
 // Where the objects are. The heap's words don't show that, since a payload can look like a header,
 // so Space keeps this record for proofs. None of it is built.
 
-import ./object { null }
+part proofs/layout
 
-pub type Shift = Int where 0 <= it <= 15
+import ../collector/budget { Shift }
+import ../collector/object { null }
 
 // These two are opaque so that proofs needn't reason about a shift by a variable.
 pub spec fn block_at(shift: Shift, address: Int) -> Int {
@@ -22,23 +23,6 @@ pub spec fn words_per_block(shift: Shift) -> Int {
   claim 1 <= result <= 1 << 15
 
   1 << shift
-}
-
-pub proof fn blocks_are_ranges(shift: Shift, address: Int, block: Int) {
-  about block_at(shift, address), start_at(shift, block)
-  claim (block_at(shift, address) < block) == (address < start_at(shift, block))
-  claim (block_at(shift, address) <= block)
-    == (address < start_at(shift, block) + words_per_block(shift))
-}
-
-pub proof fn blocks_begin_at_zero(shift: Shift, address: Int) {
-  about block_at(shift, address)
-  claim (block_at(shift, address) >= 0) == (address >= 0)
-}
-
-pub proof fn start_is_in_block(shift: Shift, block: Int) {
-  about start_at(shift, block)
-  claim block_at(shift, start_at(shift, block)) == block
 }
 
 // How many blocks it takes to hold this many words.
@@ -214,26 +198,6 @@ pub spec fn Layout.is_valid(self) -> Bool {
     }
 }
 
-// An object's words are numbered from its header, wherever they lie.
-pub proof fn offsets_are_in_object(layout: Layout) {
-  require layout.is_valid()
-  claim every at in 0..layout.size() {
-    if layout.is_used(at) {
-      0 <= layout.offset(at) < layout.owner(at).size
-        and (layout.offset(at) == 0) == layout.is_object(at)
-    }
-  }
-}
-
-pub proof fn offset_in_portion(layout: Layout, address: Int) {
-  spec block = layout.block_of(address)
-
-  require layout.owner(address).is_large
-
-  claim layout.offset(address)
-    == layout.start_of(layout.portion(block).number) + address - layout.start_of(block)
-}
-
 pub spec fn Layout.empty(shift: Shift, block_count: Int) -> Layout {
   addresses = range_list(0, start_at(shift, block_count))
   Layout {
@@ -395,15 +359,4 @@ pub spec fn Layout.has_size_of(self, other: Layout) -> Bool {
     and @size() == other.size()
     and @blocks.size == other.blocks.size
     and @origins.size == other.origins.size
-}
-
-// A walk through a block steps from one object to the next, and misses none.
-pub proof fn next_is_object(layout: Layout, address: Int) {
-  spec next = layout.owner(address).end()
-  spec end = layout.end_of(layout.block_of(address))
-
-  require layout.is_valid(), layout.is_small_object(address)
-
-  claim next == end or (next < end and layout.is_object(next))
-  claim every at in address..next { layout.owner(at) == layout.owner(address) }
 }
