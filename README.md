@@ -246,7 +246,7 @@ The proofs stop here:
 - The count of passes, and the graph after each one, are proved of `collect_watching`, and only with
   the callbacks in this project. `collect` just calls it with one that does nothing.
 
-The main claims are in markcopy.stet and collect.stet, and promises/image.stet defines their terms. The
+The main claims are in markcopy.stet and collect.stet, and promises/ defines their terms. The
 folders named proofs/ hold the rest of the argument. `stet doc FILE --code` shows a file without it.
 
 ## What's only tested

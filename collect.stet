@@ -5,6 +5,13 @@
 
 part of markcopy
 
+import ./collector/census { Tally }
+import ./collector/copying { Outset, copy_window }
+import ./collector/proofs/stage { Stage, swept_heap_is_steady }
+import ./collector/release
+import ./collector/repair { Plan }
+import ./collector/window { Window, is_sure_to_fit, window_size }
+
 // What one pass did.
 pub data Pass {
   // The window's blocks, which are now free.
@@ -85,38 +92,6 @@ pub fn Heap.collect_watching(edit self, after_pass: fn(Heap, Pass)) -> Report {
   proof if sound { collection_ends(self, start) }
   report.freed_blocks = @space.free_count - free_before
   report
-}
-
-// What the same graph means to a caller: at each index, a survivor has the word or the reference
-// that it had, whichever blocks it's in. That's after a collection, and after each pass.
-pub proof fn survivor_is_read_alike(before: Heap, after: Heap, address: u32, offset: Int) {
-  spec owner = after.space.layout.owner(address)
-  spec origin = after.space.layout.origin(address)
-  spec now = after.image().word(after.space.locate(address, offset))
-  spec was = before.image().word(before.space.locate(origin, offset))
-
-  require before.is_sound(), after.is_readable(), after.budget == before.budget
-  require after.image().has_graph_of(before.image()), after.image().reaches(address)
-  require 0 < offset < owner.size
-
-  claim if offset <= owner.ref_count { after.image().is_same_ref(now, was) } else { now == was }
-
-  (layout, first) = (after.space.layout, before.space.layout)
-  at = after.space.locate(address, offset)
-  prove layout.shift == first.shift
-  prove layout.size() == first.size()
-  prove after.image().has_survivor(address, before.image())
-  word_is_located(after.space, address, offset)
-  word_is_located(before.space, origin, offset)
-  prove layout.owner(at) == owner and layout.offset(at) == offset
-  if owner.is_large {
-    prove layout.portion(layout.block_of(at)) == first.portion(first.block_of(at))
-    prove first.owner(at) == owner
-    offset_in_portion(layout, at)
-    offset_in_portion(first, at)
-  }
-
-  prove before.space.locate(origin, offset) == origin + at - address
 }
 
 // This is a function so that a claim can name its calls.

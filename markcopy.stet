@@ -1,29 +1,23 @@
 // A simulated heap with a mark-copy collector. It evacuates one window of blocks at a time into
 // blocks that it has just emptied, so it needs a small reserve, and not half of the heap.
+//
+// The public calls are here and in collect.stet, and each begins with its claims. promises/ defines
+// the terms that those use, and has the claims on `payload` and `stretch`.
 
 pub module
 
-part collect, proofs/collect
+part collect, promises/heap, promises/reading, proofs/collect
 
 import clock
 import ./collector/budget as budgets { word_bytes }
-import ./collector/census {
-  Census, Tally, counts_are_kept, marked_words, settled, zero_means_unmarked,
-}
-import ./collector/copying { Outset, copy_window }
-import ./collector/marker { Marker, is_collecting }
+import ./collector/census { Census }
+import ./collector/marker { Marker }
 import ./collector/notes { Notes }
 import ./collector/object { null }
-import ./collector/proofs/stage {
-  Stage, evacuated_heap_is_sound, repaired_heap_has_graph, swept_heap_is_steady,
-}
-import ./collector/release
-import ./collector/repair { Plan }
 import ./collector/resident
-import ./collector/space { Space, word_is_located }
-import ./collector/window { Window, is_sure_to_fit, window_size }
+import ./collector/space { Space }
 import ./promises/image { Image, blank_object_is_sound }
-import ./promises/layout { Object, offset_in_portion }
+import ./promises/layout { Object }
 import ./promises/packing { after_object }
 
 pub type BlockBytes = budgets.BlockBytes
@@ -32,6 +26,17 @@ pub type Options = budgets.Options
 pub type Budget = budgets.Budget
 pub type BadLimit = budgets.BadLimit
 pub type BadReserve = budgets.BadReserve
+
+pub type NoRoom = full | larger_than_heap
+
+NoRoom is Shown {
+  fn text(self) -> Text {
+    match self {
+      :full => "the heap is full"
+      :larger_than_heap => "the object is too large for the heap, even when that's empty"
+    }
+  }
+}
 
 // Refers to an object until the next collection, which moves it. Using the Ref after that panics,
 // so keep what you need in a root, and read it again. Using it with another heap panics too. A set
@@ -72,106 +77,6 @@ pub unique type Heap {
     }
   }
 
-spec fn Heap.image(self) -> Image {
-  Image { layout: @space.layout, words: @space.words, roots: @roots }
-}
-
-// What a collection relies on. A new heap is sound, and every call keeps it so, given the heap's
-// own Refs. This can't be a claim on the type, since another heap's Ref has a tiny chance of
-// getting in.
-pub spec fn Heap.is_sound(self) -> Bool {
-  @space.is_valid()
-    and @image().is_sound()
-    and @marker.is_idle()
-    and @census.ranks.size == @space.layout.blocks.size
-    and every block, rank in @census.ranks {
-      rank == settled and not @space.layout.is_handed_over(block)
-    }
-}
-
-// This is true of each Ref that came from this heap: it has expired, or is an object's address.
-pub spec fn Heap.gave_out(self, given: Ref?) -> Bool {
-  ref = given else return true
-  ref.epoch < @epoch or (ref.epoch == @epoch and @space.layout.is_object(ref.address))
-}
-
-// The roots reach the same graph as they did, nothing else is left, and every older Ref has
-// expired.
-pub spec fn Heap.has_collected(self, before: Heap) -> Bool {
-  @is_sound()
-    and @epoch > before.epoch
-    and @image().has_graph_of(before.image())
-    and @image().has_only_survivors_of(before.image())
-}
-
-// Nothing differs but the number by which each heap knows its own Refs.
-pub spec fn Heap.is_twin_of(self, other: Heap) -> Bool {
-  identical(self, Heap { ..other, epoch: @epoch })
-}
-
-spec fn word_for(target: Ref?) -> u32 { target?.address else null }
-
-spec fn Heap.stands_for(self, target: Ref?, word: u32) -> Bool {
-  if target is some(ref) {
-    ref.address == word and word != null and ref.epoch == @epoch
-  } else {
-    word == null
-  }
-}
-
-spec fn Heap.is_readable(self) -> Bool {
-  @space.is_valid() and every address: u32 {
-    if @image().reaches(address) { @space.has_object_at(address) }
-  }
-}
-
-// A sound heap can read any of its Refs. Between passes, it can read the reachable ones.
-spec fn Heap.can_read(self, ref: Ref) -> Bool {
-  (@is_sound() and @gave_out(ref)) or (@is_readable() and @image().reaches(ref.address))
-}
-
-// Where an object has the reference with this index.
-spec fn Heap.slot_at(self, holder: Ref, index: Int) -> Int {
-  @space.locate(holder.address, 1 + index)
-}
-
-// The Ref hasn't expired, its object has a reference with this index, and `slot_at` finds it.
-spec fn Heap.has_slot(self, holder: Ref, index: Int) -> Bool {
-  holder.epoch == @epoch
-    and index < @space.layout.owner(holder.address).ref_count
-    and @space.layout.has_word_at(holder.address, 1 + index, @slot_at(holder, index))
-}
-
-// These two say the same of a word of payload.
-spec fn Heap.payload_at(self, holder: Ref, index: Int) -> Int {
-  @space.locate(holder.address, 1 + @space.layout.owner(holder.address).ref_count + index)
-}
-
-spec fn Heap.has_payload_word(self, holder: Ref, index: Int) -> Bool {
-  owner = @space.layout.owner(holder.address)
-  offset = 1 + owner.ref_count + index
-  holder.epoch == @epoch
-    and offset < owner.size
-    and @space.layout.has_word_at(holder.address, offset, @payload_at(holder, index))
-}
-
-spec fn Heap.reaches_no_released_block(self) -> Bool {
-  every address: u32 {
-    not (@image().reaches(address) and @space.is_free(@space.block_of(address)))
-  }
-}
-
-pub type NoRoom = full | larger_than_heap
-
-NoRoom is Shown {
-  fn text(self) -> Text {
-    match self {
-      :full => "the heap is full"
-      :larger_than_heap => "the object is too large for the heap, even when that's empty"
-    }
-  }
-}
-
 // Takes all the memory that the heap will ever use, which is at most `limit_bytes`. It writes all
 // of it once, so that it's resident.
 pub fn Heap.new(limit_bytes: Int, options: Options = Options {}) -> Heap fails BadLimit
@@ -203,10 +108,6 @@ pub fn Heap.new(limit_bytes: Int, options: Options = Options {}) -> Heap fails B
     epoch: first_epoch(),
   }
 }
-
-// It's random, so that the test for an expired Ref also refuses another heap's, but for one chance
-// in 2^62. `Random.below` won't do, since it repeats itself in a generated test.
-fn first_epoch() -> Int { clock.random_id(1 << 62) }
 
 // Sets the memory that's kept empty to copy into, which is rounded as `Options.reserve_bytes` is.
 // This never collects, so a larger reserve has to be free already. If it isn't, collect and try
@@ -353,7 +254,8 @@ pub fn Heap.set_ref(edit self, holder: Ref, index: Size, target: Ref?) {
 }
 
 // The words of an object that the collector doesn't interpret. They can be changed in place. A
-// large object's aren't in one stretch of memory, so this panics for one.
+// large object's aren't in one stretch of memory, so this panics for one. Its claim is in
+// promises/reading.stet.
 pub fn Heap.payload(self, holder: Ref) -> edit [u32] {
   address = @address_of(holder)
   header = @space.words[address]
@@ -362,14 +264,6 @@ pub fn Heap.payload(self, holder: Ref) -> edit [u32] {
   }
 
   @space.words[address + 1 + object.ref_count(header)..address + object.size(header)]
-}
-
-pub proof fn payload_is_rest_of_object(heap: Heap, holder: Ref) {
-  spec owner = heap.space.layout.owner(holder.address)
-
-  require heap.can_read(holder), holder.epoch == heap.epoch, not owner.is_large
-
-  claim heap.payload(holder) == heap.space.words[holder.address + 1 + owner.ref_count..owner.end()]
 }
 
 // How many words of payload an object has.
@@ -408,48 +302,11 @@ pub fn Heap.set_word(edit self, holder: Ref, index: Size, value: u32) {
 }
 
 // The payload from `index` to the end of that word's block or of the payload, whichever comes
-// first. It's never empty, and can be changed in place.
+// first. It's never empty, and can be changed in place. Its claims are in promises/reading.stet.
 pub fn Heap.stretch(self, holder: Ref, index: Size) -> edit [u32] {
   start = @word_of(holder, index)
   block_end = @space.start_of(@space.block_of(start) + 1)
   @space.words[start..min(block_end, start + @payload_words(holder) - index)]
-}
-
-pub proof fn stretch_is_part_of_payload(heap: Heap, holder: Ref, index: Size) {
-  spec layout = heap.space.layout
-  spec owner = layout.owner(holder.address)
-  spec start = heap.payload_at(holder, index)
-  spec block_end = layout.start_of(layout.block_of(start) + 1)
-  spec size = min(block_end - start, owner.size - 1 - owner.ref_count - index)
-
-  require heap.can_read(holder), holder.epoch == heap.epoch
-
-  claim if heap.stretch(holder, index) returns words {
-    words.size == size > 0 and every i, word in words {
-      heap.payload_at(holder, index + i) == start + i and word == heap.image().word(start + i)
-    }
-  }
-}
-
-// A stretch has none of any object's header or references.
-pub proof fn stretch_is_only_payload(heap: Heap, holder: Ref, index: Size) {
-  spec layout = heap.space.layout
-  spec owner = layout.owner(holder.address)
-  spec start = heap.payload_at(holder, index)
-
-  require heap.is_sound(), heap.gave_out(holder)
-
-  claim if holder.epoch == heap.epoch and 1 + owner.ref_count + index < owner.size {
-    every at in start..start + owner.size - 1 - owner.ref_count - index {
-      if layout.block_of(at) == layout.block_of(start) {
-        layout.owner(at) == owner and not layout.is_object(at) and not layout.is_slot(at)
-      }
-    }
-  }
-
-  if holder.epoch == heap.epoch and 1 + owner.ref_count + index < owner.size {
-    word_is_located(heap.space, holder.address, 1 + owner.ref_count + index)
-  }
 }
 
 // Which block an object's header is in, from 0 up to `budget.block_count`.
@@ -475,6 +332,10 @@ pub fn Heap.used_bytes_in(self, block: Size) -> Int {
 
 // How many blocks are empty, including the reserve.
 pub fn Heap.free_blocks(self) -> Int { @space.free_count }
+
+// It's random, so that the test for an expired Ref also refuses another heap's, but for one chance
+// in 2^62. `Random.below` won't do, since it repeats itself in a generated test.
+fn first_epoch() -> Int { clock.random_id(1 << 62) }
 
 fn Heap.address_of(self, ref: Ref) -> Int {
   if ref.epoch != @epoch {

@@ -2,6 +2,10 @@
 
 part of markcopy
 
+import ../collector/census { counts_are_kept, marked_words, zero_means_unmarked }
+import ../collector/marker { is_collecting }
+import ../collector/proofs/stage { evacuated_heap_is_sound, repaired_heap_has_graph }
+
 // The blocks before this rank have been released, and the rest are counted and waiting.
 spec fn Heap.is_between_passes(self, next_rank: Int) -> Bool {
   @space.is_valid()
