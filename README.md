@@ -102,7 +102,7 @@ sizes. They come out of the limit, so there may be fewer blocks, or `Heap.new` m
 An object that's larger than a block takes its size rounded up to whole blocks, and shares them with
 nothing. Any free blocks beyond the reserve will do, however scattered. It's never copied, so it needs no
 reserve, and a dead one's blocks are released straight after marking. Its references work as usual, but
-its payload isn't in one piece, so use it by the word or by the stretch.
+its payload isn't contiguous, so use it by the word or by the stretch.
 
 ```stet
 import local/markcopy { Heap }
@@ -177,7 +177,7 @@ fn main() {
 | all_tangled | 100% | any older object | 48 | 5 | 1.3 s |
 | dense | 100% | any 8 older objects | 48 | 19 | 6.5 s |
 
-One large object that refers to 8 million shuffled items takes 0.8 s, and the same items in 1,000 pieces
+One large object that refers to 8 million shuffled items takes 0.8 s, and the same items in 1,000 segments
 take 0.7 s.
 
 **The collector's limit is a heap that's nearly all scattered references,** since each rescan reads every
@@ -274,7 +274,7 @@ test/long_array.stet checks that overflowing the default mark stack doesn't stal
 It also asks for a small mark stack in one of 256 MiB, and checks that takes at most five times as long.
 test/no_notes.stet asks for no notes in a heap of 256 MiB, and checks that a list needs just one rescan.
 test/large_objects.stet collects a picture of 200 MiB, and checks that one array of 8 million references
-takes at most twice as long as in pieces. test/reserve.stet uses up the reserve of a 256 MiB heap and
+takes at most twice as long as in segments. test/reserve.stet uses up the reserve of a 256 MiB heap and
 restores it, and test/watching.sh checks that `after_pass` can't change the reserve. That `word` and
 `set_reserve` take constant time is neither proved nor tested: each is a few steps, with no loop.
 

@@ -10,45 +10,6 @@ pub fn Space.blocks_for(self, size: Int) -> Int {
   @block_of(size - 1) + 1
 }
 
-// There's an object here, and its header hasn't been overwritten by the address of a copy.
-pub spec fn Space.has_object_at(self, address: Int) -> Bool {
-  @layout.is_object(address) and @layout.owner(address).has_header(word_at(@words, address))
-}
-
-pub inline fn Space.ref_count(self, address: Int) -> Int {
-  claim if @is_valid() and @has_object_at(address) { result == @layout.owner(address).ref_count }
-
-  header = @words[address]
-  if object.is_large(header) { @entry(address).ref_count } else { object.ref_count(header) }
-}
-
-pub inline fn Space.payload_words(self, address: Int) -> Int {
-  claim if @is_valid() and @has_object_at(address) {
-    1 + @layout.owner(address).ref_count + result == @layout.owner(address).size
-  }
-
-  header = @words[address]
-  if object.is_large(header) { @entry(address).payload_words } else { object.payload_words(header) }
-}
-
-// Where one of an object's words is, counting from its header.
-pub inline fn Space.address_in(self, address: Int, offset: Int) -> Int {
-  claim result == @locate(address, offset)
-  claim if @is_valid() and @has_object_at(address) and 0 <= offset < @layout.owner(address).size {
-    @layout.has_word_at(address, offset, result)
-  }
-
-  proof if @is_valid() and @has_object_at(address) and 0 <= offset < @layout.owner(address).size {
-    word_is_located(self, address, offset)
-  }
-
-  if not object.is_large(@words[address]) { return address + offset }
-  number = @block_of(offset)
-  @start_of(@directory.block(@block_of(address), number)) + offset - @start_of(number)
-}
-
-fn Space.entry(self, address: Int) -> Entry { @directory.entries[@block_of(address)] }
-
 // The range of addresses that hold references, in the block at this place in the directory.
 pub fn Space.slots_in_piece(self, place: Int) -> (Int, Int) {
   spec block = @directory.piece(place).block

@@ -1,7 +1,7 @@
 // The simulated memory, which is cut into blocks of one size. Objects are packed into one block
 // after another, and never span two, unless they're larger than a block.
 
-part large, proofs/large
+part large, proofs/space, proofs/large
 
 import ./budget { Budget, Shift, word_bytes }
 import ./directory { Directory, Dropping, Entry, Piece, piece_is_listed }
@@ -144,6 +144,54 @@ pub inline fn Space.header_in_walk(self, address: Int) -> u32 {
   @words.prefetch(address + lookahead_words)
   @words[address]
 }
+
+// There's an object here, and its header hasn't been overwritten by the address of a copy.
+pub spec fn Space.has_object_at(self, address: Int) -> Bool {
+  @layout.is_object(address) and @layout.owner(address).has_header(word_at(@words, address))
+}
+
+pub inline fn Space.ref_count(self, address: Int) -> Int {
+  claim if @is_valid() and @has_object_at(address) { result == @layout.owner(address).ref_count }
+
+  header = @words[address]
+  if object.is_large(header) { @entry(address).ref_count } else { object.ref_count(header) }
+}
+
+pub inline fn Space.payload_words(self, address: Int) -> Int {
+  claim if @is_valid() and @has_object_at(address) {
+    1 + @layout.owner(address).ref_count + result == @layout.owner(address).size
+  }
+
+  header = @words[address]
+  if object.is_large(header) { @entry(address).payload_words } else { object.payload_words(header) }
+}
+
+// Where one of an object's words is, counting from its header.
+pub inline fn Space.address_in(self, address: Int, offset: Int) -> Int {
+  claim result == @locate(address, offset)
+  claim if @is_valid() and @has_object_at(address) and 0 <= offset < @layout.owner(address).size {
+    @layout.has_word_at(address, offset, result)
+  }
+
+  proof if @is_valid() and @has_object_at(address) and 0 <= offset < @layout.owner(address).size {
+    word_is_located(self, address, offset)
+  }
+
+  if not object.is_large(@words[address]) { return address + offset }
+  number = @block_of(offset)
+  @start_of(@directory.block(@block_of(address), number)) + offset - @start_of(number)
+}
+
+// What `address_in` returns, for any heap.
+pub spec fn Space.locate(self, address: Int, offset: Int) -> Int {
+  if not object.is_large(word_at(@words, address)) { return address + offset }
+  number = @layout.block_of(offset)
+  block = @directory.piece(@directory.entry(@layout.block_of(address)).first + number).block
+  @layout.start_of(block) + offset - @layout.start_of(number)
+}
+
+// A large object's counts are here, since its header has no room for them.
+fn Space.entry(self, address: Int) -> Entry { @directory.entries[@block_of(address)] }
 
 pub fn Space.filled_blocks(self) -> [u32] { @filled[..@filled_count] }
 

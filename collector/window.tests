@@ -8,7 +8,7 @@ test "sparse blocks share a window" {
   expect window_size(alike(3, 4, 4), Spare { blocks: 1, room: 0 }, 16) == 3
 }
 
-test "a window allows for the gaps that large objects leave" {
+test "a window allows for the gaps that its survivors leave at the ends of blocks" {
   // Three objects of 9 words are less than two blocks of 16, but need three.
   expect window_size(alike(9, 9, 9), Spare { blocks: 2, room: 0 }, 16) == 2
   expect window_size(alike(9, 9, 1), Spare { blocks: 2, room: 0 }, 16) == 3

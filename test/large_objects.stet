@@ -7,9 +7,10 @@ import ./helpers { check, timed_collection }
 const limit_bytes = 256 << 20
 const picture_words = 52_428_800
 const item_count = 8_000_000
-const items_per_piece = 8000
+const items_per_segment = 8000
 
-// How much slower one long array may be to collect than the same items in pieces.
+// How much slower one long array may be to collect than the same items in segments, which are small
+// objects.
 const max_slowdown = 2
 
 // Each shape is timed this often, and its best time counts.
@@ -73,26 +74,26 @@ fn milliseconds_for_array() -> Int {
   milliseconds
 }
 
-fn milliseconds_for_pieces() -> Int {
-  var heap = Heap.new(limit_bytes), pieces = List<Ref>()
+fn milliseconds_for_segments() -> Int {
+  var heap = Heap.new(limit_bytes), segments = List<Ref>()
   items = shuffled_items(edit heap)
-  for piece in items.chunks(items_per_piece) { pieces.push(array_of(edit heap, piece)) }
-  spine = array_of(edit heap, pieces)
+  for segment in items.chunks(items_per_segment) { segments.push(array_of(edit heap, segment)) }
+  spine = array_of(edit heap, segments)
   heap.set_root(0, spine)
   (report, milliseconds) = timed_collection(edit heap)
-  check(report.live_bytes == 160_008_004, "the pieces and their items to survive")
+  check(report.live_bytes == 160_008_004, "the segments and their items to survive")
   milliseconds
 }
 
 fn main() -> u8 {
   check_picture()
 
-  var whole = Int.max_value(), in_pieces = Int.max_value()
+  var whole = Int.max_value(), in_segments = Int.max_value()
   for _ in 0..tries {
     whole = min(whole, milliseconds_for_array())
-    in_pieces = min(in_pieces, milliseconds_for_pieces())
+    in_segments = min(in_segments, milliseconds_for_segments())
   }
 
-  Console.print("{whole} ms for one array, and {in_pieces} ms for the same items in pieces")
-  if whole <= in_pieces * max_slowdown { 0 } else { 1 }
+  Console.print("{whole} ms for one array, and {in_segments} ms for the same items in segments")
+  if whole <= in_segments * max_slowdown { 0 } else { 1 }
 }

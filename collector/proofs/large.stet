@@ -3,40 +3,6 @@
 
 part of space
 
-pub spec fn Space.image(self) -> Image { Image { layout: @layout, words: @words, roots: [] } }
-
-// What `address_in` returns, for any heap.
-pub spec fn Space.locate(self, address: Int, offset: Int) -> Int {
-  if not object.is_large(word_at(@words, address)) { return address + offset }
-  number = @layout.block_of(offset)
-  block = @directory.piece(@directory.entry(@layout.block_of(address)).first + number).block
-  @layout.start_of(block) + offset - @layout.start_of(number)
-}
-
-// An object has each of its words just once, and that's where it's looked for.
-pub proof fn word_is_located(space: Space, address: Int, offset: Int) {
-  require space.is_valid(),
-    space.has_object_at(address),
-    0 <= offset < space.layout.owner(address).size
-  claim space.layout.has_word_at(address, offset, space.locate(address, offset))
-
-  (layout, owner) = (space.layout, space.layout.owner(address))
-  if owner.is_large {
-    (head, number) = (layout.block_of(address), layout.block_of(offset))
-    prove 0 <= number < blocks_for(layout.shift, owner.size)
-    block = space.directory.piece(space.directory.entry(head).first + number).block
-    prove layout.portion(block) == Portion { owner, number }
-    prove layout.owner(space.locate(address, offset)) == owner
-    prove every at in 0..layout.size() {
-      if layout.owner(at) == owner {
-        (layout.offset(at) == offset) == (at == space.locate(address, offset))
-      }
-    } by {
-      offset_in_portion(layout, at)
-    }
-  }
-}
-
 pub spec fn Space.has_no_new_handed_over(self, before: Space) -> Bool {
   @layout.has_size_of(before.layout) and every block in 0..@layout.blocks.size {
     @layout.is_handed_over(block) == before.layout.is_handed_over(block)
