@@ -172,35 +172,23 @@ pub fn Heap.allocate(edit self, ref_count: Size, payload_words: Size) -> Ref fai
   claim if fails { identical(self, old self) }
   claim never allocates
 
-  size = 1 + ref_count + payload_words
-  if size > @space.block_words {
-    return Ref { address: @allocate_large(ref_count, payload_words), epoch: @epoch }
+  size = object.size_for(ref_count, payload_words)
+  address = if size > @space.block_words {
+    blocks = @space.blocks_for(size)
+    if blocks > @budget.block_count - @budget.reserve_blocks { fail :larger_than_heap }
+    if blocks > @space.free_count - @budget.reserve_blocks { fail :full }
+    @space.place_large(u32(ref_count), u32(payload_words))
+  } else {
+    if size > @space.room() and @space.free_count <= @budget.reserve_blocks { fail :full }
+    @space.place_blank(ref_count, payload_words)
   }
 
-  if size > @space.room() and @space.free_count <= @budget.reserve_blocks { fail :full }
-
-  address = @space.place_blank(ref_count, payload_words)
   proof if (old self).is_sound() {
-    blank_object_is_sound((old self).image(), @image(), Object { address, ref_count, size })
-  }
-
-  Ref { address, epoch: @epoch }
-}
-
-fn Heap.allocate_large(edit self, ref_count: Size, payload_words: Size) -> u32 fails NoRoom {
-  proved require 1 + ref_count + payload_words > @space.block_words
-
-  blocks = @space.blocks_for(1 + ref_count + payload_words)
-  if blocks > @budget.block_count - @budget.reserve_blocks { fail :larger_than_heap }
-  if blocks > @space.free_count - @budget.reserve_blocks { fail :full }
-
-  address = @space.place_large(u32(ref_count), u32(payload_words))
-  proof if (old self).is_sound() {
-    added = Object { address, ref_count, size: 1 + ref_count + payload_words, is_large: true }
+    added = Object { address, ref_count, size, is_large }
     blank_object_is_sound((old self).image(), @image(), added)
   }
 
-  address
+  Ref { address, epoch: @epoch }
 }
 
 pub fn Heap.root(self, index: Size) -> Ref? {

@@ -40,7 +40,7 @@ pub fn Space.place_large(edit self, ref_count: u32, payload_words: u32) -> u32 {
       and @has_no_new_handed_over(old self)
   }
 
-  size = 1 + Int(ref_count) + payload_words
+  size = object.size_for(ref_count, payload_words)
   head = @free[@free_count - 1]
   spec added = Object { address: @layout.start_of(head), ref_count, size, is_large: true }
   for number in 0..@blocks_for(size) {
@@ -80,7 +80,7 @@ fn Space.add_piece(edit self, head: u32, ref_count: u32, payload_words: u32, num
   }
 
   (start, before) = (@start_of(block), @start_of(number))
-  used = min(@block_words, 1 + Int(ref_count) + payload_words - before)
+  used = min(@block_words, object.size_for(ref_count, payload_words) - before)
   @used_words[block] = u32(used)
   for at in start..start + used {
     @words[at] = if before + at - start <= ref_count { null } else { 0 }

@@ -39,8 +39,13 @@ pub fn ref_count(header: u32) -> Int { header & count_mask }
 
 pub fn payload_words(header: u32) -> Int { (header >> count_bits) & count_mask }
 
+// The size in words of any object that has these counts, with its header.
+pub inline fn size_for(ref_count: Size, payload_words: Size) -> Int {
+  1 + ref_count + payload_words
+}
+
 // A small object's whole size, in words.
-pub fn size(header: u32) -> Int { 1 + ref_count(header) + payload_words(header) }
+pub fn size(header: u32) -> Int { size_for(ref_count(header), payload_words(header)) }
 
 pub fn has(header: u32, flag: u32) -> Bool { (header & flag) != 0 }
 

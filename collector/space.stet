@@ -275,7 +275,7 @@ pub spec fn Space.has_placed(self, before: Space, added: Object, origin: Int) ->
 
 // Places an object whose references are null and whose payload is zeros.
 pub fn Space.place_blank(edit self, ref_count: Size, payload_words: Size) -> u32 {
-  proved require @can_place(1 + ref_count + payload_words)
+  proved require @can_place(object.size_for(ref_count, payload_words))
 
   spec added = Object { address: result, ref_count, size: 1 + ref_count + payload_words }
   claim @left() == after_object((old self).left(), added.size, @block_words)
@@ -293,7 +293,7 @@ pub fn Space.place_blank(edit self, ref_count: Size, payload_words: Size) -> u32
       }
   }
 
-  size = 1 + ref_count + payload_words
+  size = object.size_for(ref_count, payload_words)
   address = @place(size, proof_only(ref_count), proof_only(-1))
   edit words = @words[address..address + size]
   words[0] = object.header(ref_count, payload_words)
