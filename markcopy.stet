@@ -203,7 +203,7 @@ pub fn Heap.root(self, index: Size) -> Ref? {
 pub fn Heap.set_root(edit self, index: Size, target: Ref?) {
   require index < @budget.root_count
   claim @image()
-    == Image { ..(old self).image(), roots: (old @roots).with_item_at(index, word_for(target)) }
+    == Image { ..(old self).image(), roots: (old @roots).with_item_at(index, encoded(target)) }
   claim if (old self).is_sound() and (old self).gave_out(target) { @is_sound() }
   claim never allocates
 
@@ -220,15 +220,16 @@ pub fn Heap.ref_count(self, holder: Ref) -> Int {
 // Reads one of an object's references.
 pub fn Heap.ref(self, holder: Ref, index: Size) -> Ref? {
   claim if @can_read(holder) { @has_slot(holder, index) }
-  claim @stands_for(result, @image().word(@slot_at(holder, index)))
+  claim @stands_for(result, @image().word(@locate_slot(holder, index)))
   claim if @is_sound() and @gave_out(holder) { @gave_out(result) }
   claim never allocates
 
-  @decode(@space.words[@slot_of(holder, index)])
+  @decode(@space.words[@address_of_slot(holder, index)])
 }
 
 pub fn Heap.set_ref(edit self, holder: Ref, index: Size, target: Ref?) {
-  spec words = (old @space.words).with_item_at((old self).slot_at(holder, index), word_for(target))
+  spec words =
+    (old @space.words).with_item_at((old self).locate_slot(holder, index), encoded(target))
   claim @image() == Image { ..(old self).image(), words }
   claim if (old self).is_sound() and (old self).gave_out(holder) { @has_slot(holder, index) }
   claim if (old self).is_sound() and (old self).gave_out(holder) and (old self).gave_out(target) {
@@ -237,7 +238,7 @@ pub fn Heap.set_ref(edit self, holder: Ref, index: Size, target: Ref?) {
 
   claim never allocates
 
-  slot = @slot_of(holder, index)
+  slot = @address_of_slot(holder, index)
   @space.words[slot] = @encode(target)
 }
 
@@ -266,17 +267,17 @@ pub fn Heap.payload_words(self, holder: Ref) -> Int {
 // Reads one word of an object's payload, in constant time.
 pub fn Heap.word(self, holder: Ref, index: Size) -> u32 {
   claim if @can_read(holder) {
-    @has_payload_word(holder, index) and result == @image().word(@payload_at(holder, index))
+    @has_payload_word(holder, index) and result == @image().word(@locate_word(holder, index))
   }
 
   claim never allocates
 
-  @space.words[@word_of(holder, index)]
+  @space.words[@address_of_word(holder, index)]
 }
 
 pub fn Heap.set_word(edit self, holder: Ref, index: Size, value: u32) {
   claim if (old self).is_sound() and (old self).gave_out(holder) {
-    at = (old self).payload_at(holder, index)
+    at = (old self).locate_word(holder, index)
     @is_sound()
       and @has_payload_word(holder, index)
       and @image()
@@ -285,14 +286,14 @@ pub fn Heap.set_word(edit self, holder: Ref, index: Size, value: u32) {
 
   claim never allocates
 
-  at = @word_of(holder, index)
+  at = @address_of_word(holder, index)
   @space.words[at] = value
 }
 
 // The payload from `index` to the end of that word's block or of the payload, whichever comes
 // first. It's never empty, and can be changed in place. Its claims are in promises/reading.stet.
 pub fn Heap.stretch(self, holder: Ref, index: Size) -> edit [u32] {
-  start = @word_of(holder, index)
+  start = @address_of_word(holder, index)
   block_end = @space.start_of(@space.block_of(start) + 1)
   @space.words[start..min(block_end, start + @payload_words(holder) - index)]
 }
@@ -333,12 +334,12 @@ fn Heap.address_of(self, ref: Ref) -> Int {
   ref.address
 }
 
-fn Heap.slot_of(self, holder: Ref, index: Size) -> Int {
+fn Heap.address_of_slot(self, holder: Ref, index: Size) -> Int {
   if index >= @ref_count(holder) { panic("the object has no reference with that index") }
   @space.address_in(@address_of(holder), 1 + index)
 }
 
-fn Heap.word_of(self, holder: Ref, index: Size) -> Int {
+fn Heap.address_of_word(self, holder: Ref, index: Size) -> Int {
   if index >= @payload_words(holder) { panic("the object has no payload word with that index") }
   @space.address_in(@address_of(holder), 1 + @ref_count(holder) + index)
 }

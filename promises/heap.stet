@@ -41,7 +41,8 @@ pub spec fn Heap.is_twin_of(self, other: Heap) -> Bool {
   identical(self, Heap { ..other, epoch: @epoch })
 }
 
-spec fn word_for(target: Ref?) -> u32 { target?.address else null }
+// The word that stands for this Ref in a root or a slot. It's the spec of `encode`.
+spec fn encoded(target: Ref?) -> u32 { target?.address else null }
 
 spec fn Heap.stands_for(self, target: Ref?, word: u32) -> Bool {
   if target is some(ref) {
@@ -62,20 +63,20 @@ spec fn Heap.can_read(self, ref: Ref) -> Bool {
   (@is_sound() and @gave_out(ref)) or (@is_readable() and @image().reaches(ref.address))
 }
 
-// Where an object has the reference with this index.
-spec fn Heap.slot_at(self, holder: Ref, index: Int) -> Int {
+// Where an object has the reference with this index. It's the spec of `address_of_slot`.
+spec fn Heap.locate_slot(self, holder: Ref, index: Int) -> Int {
   @space.locate(holder.address, 1 + index)
 }
 
-// The Ref hasn't expired, its object has a reference with this index, and `slot_at` finds it.
+// The Ref hasn't expired, its object has a reference with this index, and `locate_slot` finds it.
 spec fn Heap.has_slot(self, holder: Ref, index: Int) -> Bool {
   holder.epoch == @epoch
     and index < @space.layout.owner(holder.address).ref_count
-    and @space.layout.has_word_at(holder.address, 1 + index, @slot_at(holder, index))
+    and @space.layout.has_word_at(holder.address, 1 + index, @locate_slot(holder, index))
 }
 
-// These two say the same of a word of payload.
-spec fn Heap.payload_at(self, holder: Ref, index: Int) -> Int {
+// These two say the same of a word of payload, and of `address_of_word`.
+spec fn Heap.locate_word(self, holder: Ref, index: Int) -> Int {
   @space.locate(holder.address, 1 + @space.layout.owner(holder.address).ref_count + index)
 }
 
@@ -84,7 +85,7 @@ spec fn Heap.has_payload_word(self, holder: Ref, index: Int) -> Bool {
   offset = 1 + owner.ref_count + index
   holder.epoch == @epoch
     and offset < owner.size
-    and @space.layout.has_word_at(holder.address, offset, @payload_at(holder, index))
+    and @space.layout.has_word_at(holder.address, offset, @locate_word(holder, index))
 }
 
 spec fn Heap.reaches_no_released_block(self) -> Bool {

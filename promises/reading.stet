@@ -20,7 +20,7 @@ pub proof fn payload_is_rest_of_object(heap: Heap, holder: Ref) {
 pub proof fn stretch_is_part_of_payload(heap: Heap, holder: Ref, index: Size) {
   spec layout = heap.space.layout
   spec owner = layout.owner(holder.address)
-  spec start = heap.payload_at(holder, index)
+  spec start = heap.locate_word(holder, index)
   spec block_end = layout.start_of(layout.block_of(start) + 1)
   spec size = min(block_end - start, owner.size - 1 - owner.ref_count - index)
 
@@ -28,7 +28,7 @@ pub proof fn stretch_is_part_of_payload(heap: Heap, holder: Ref, index: Size) {
 
   claim if heap.stretch(holder, index) returns words {
     words.size == size > 0 and every i, word in words {
-      heap.payload_at(holder, index + i) == start + i and word == heap.image().word(start + i)
+      heap.locate_word(holder, index + i) == start + i and word == heap.image().word(start + i)
     }
   }
 }
@@ -37,7 +37,7 @@ pub proof fn stretch_is_part_of_payload(heap: Heap, holder: Ref, index: Size) {
 pub proof fn stretch_is_only_payload(heap: Heap, holder: Ref, index: Size) {
   spec layout = heap.space.layout
   spec owner = layout.owner(holder.address)
-  spec start = heap.payload_at(holder, index)
+  spec start = heap.locate_word(holder, index)
 
   require heap.is_sound(), heap.gave_out(holder)
 
