@@ -72,8 +72,12 @@ pub fn Heap.collect_watching(edit self, after_pass: fn(Heap, Pass)) -> Report {
 
   free_before = @space.free_count
   var report = @mark(), start = 0
-  has_copying = live_bytes(@census.tallies()) > 0
-  while has_copying and start < @census.tallies().size {
+
+  // Marking has released the blocks with no survivors, but they keep their tallies. They need no
+  // room, so they usually just join a window. If there are no other blocks, they'd be a window by
+  // themselves, and a pass that did nothing would be counted and shown to `after_pass`.
+  has_small_survivors = live_bytes(@census.tallies()) > 0
+  while has_small_survivors and start < @census.tallies().size {
     // Marking sets this up, each pass restores it, and the claims about the graph follow from it.
     invariant if sound {
       @is_between_passes(start) and @space.original == (old self).image()

@@ -96,8 +96,10 @@ pub fn Heap.new(limit_bytes: Int, options: Options = Options {}) -> Heap fails B
 
   budget = Budget.new(limit_bytes, options)
 
-  // The blocks are made last. Once a program holds over 32 MB, the runtime may round the memory for
-  // a shorter list up to a huge page of 2 MiB.
+  // Fields are made in the order that they're written here, so keep `space` after the other arrays.
+  // Once a program holds over 32 MB, the runtime may round each new array up to a huge page. It's
+  // usually the blocks in `space` that take it past that, so the arrays before them are spared.
+  // With `space` first, a default heap of 256 MiB takes 2 MiB more.
   Heap {
     budget,
     roots: resident.filled(budget.root_count, null),

@@ -50,7 +50,7 @@ pub fn Notes.new(notes_bytes: Size, block_count: Size) -> Notes {
   claim result.pool_bytes() == notes_bytes
 
   // Each chunk starts on the free list, linked to the one that ends where it begins.
-  pool = List.filled_by(notes_bytes / word_bytes, i => u32(i))
+  pool = resident.filled_by(notes_bytes / word_bytes, i => u32(i))
   Notes {
     free_head: u32(pool.size),
     pool,

@@ -97,14 +97,15 @@ pub fn Space.new(budget: Budget) -> Space {
   count = budget.block_count
   block_words = budget.block_bytes / word_bytes
   block_shift: Shift = block_words.trailing_zeros()
-  free = List.filled_by(count, i => u32(count - 1 - i))
+  free = resident.filled_by(count, i => u32(count - 1 - i))
   prove every block in 0..count {
     any i, each in free { i < count and each == block }
   } by {
     prove free[count - 1 - block] == block
   }
 
-  // The words are made after the tables, for the reason that `Heap.new` gives.
+  // Fields are made in the order that they're written here, so keep `words` after the tables. A
+  // table that's made after so large an array may be rounded up to a huge page of 2 MiB.
   Space {
     block_words,
     block_shift,
