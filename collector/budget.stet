@@ -17,6 +17,20 @@ const table_bytes_per_block = 60
 // for the few bytes that a very short list is rounded up by.
 pub const record_bytes = 1024
 
+// A default is the limit divided by one of these: 2% for the reserve and for the notes, and 0.5%
+// for the mark stack.
+const default_reserve_divisor = 50
+const default_notes_divisor = 50
+const default_stack_divisor = 200
+
+// However small the limit is, the default mark stack has this many entries.
+const least_default_stack_size = 1024
+
+// From this limit up, the notes and the mark stack each get at least the limit divided by
+// `least_share_divisor`. In a heap so large, less can stall a collection.
+const large_limit_bytes = 16 << 20
+const least_share_divisor = 1024
+
 // An object's header has two counts of 15 bits, so a block holds at most 2^15 words.
 pub type BlockBytes = Int where 16 <= it <= 128 << 10 and it.is_power_of_two()
 
@@ -109,14 +123,9 @@ pub fn Budget.new(limit_bytes: Int, options: Options = Options {}) -> Budget fai
   if limit_bytes < 0 { fail :too_small }
 
   Options { block_bytes, root_count, .. } = options
-  default_share = limit_bytes / 50
-  reserve_blocks = blocks_in_reserve(options.reserve_bytes else default_share, block_bytes)
-
-  // In a large heap, less than this for the notes or the mark stack can stall a collection.
-  least_share = if limit_bytes >= 16 << 20 { limit_bytes / 1024 } else { 0 }
-  notes_bytes = max(least_share, options.notes_bytes else default_share) / chunk_bytes * chunk_bytes
-  default_stack_size = max(1024, limit_bytes / 200 / word_bytes)
-  mark_stack_size = max(least_share / word_bytes, options.mark_stack_size else default_stack_size)
+  reserve_blocks = granted_reserve_blocks(limit_bytes, options.reserve_bytes, block_bytes)
+  notes_bytes = granted_notes_bytes(limit_bytes, options.notes_bytes)
+  mark_stack_size = granted_stack_size(limit_bytes, options.mark_stack_size)
 
   rest = limit_bytes - record_bytes - (root_count + mark_stack_size) * word_bytes - notes_bytes
   block_count = rest / (block_bytes + table_bytes_per_block)
@@ -141,8 +150,30 @@ pub fn Budget.with_reserve(self, reserve_bytes: Size) -> Budget fails BadReserve
   Budget { ..self, reserve_blocks }
 }
 
+// Each of these three gives what a request for its option gets, or else the default.
+fn granted_reserve_blocks(limit_bytes: Size, asked_bytes: Size?, block_bytes: BlockBytes) -> Size {
+  wanted_bytes = asked_bytes else (limit_bytes / default_reserve_divisor)
+  blocks_in_reserve(wanted_bytes, block_bytes)
+}
+
+fn granted_notes_bytes(limit_bytes: Size, asked_bytes: Size?) -> Size {
+  wanted_bytes = asked_bytes else (limit_bytes / default_notes_divisor)
+  whole_chunks = max(wanted_bytes, least_share_bytes(limit_bytes)) / chunk_bytes
+  whole_chunks * chunk_bytes
+}
+
+fn granted_stack_size(limit_bytes: Size, asked_size: Size?) -> Size {
+  default_size = max(least_default_stack_size, limit_bytes / default_stack_divisor / word_bytes)
+  max(asked_size else default_size, least_share_bytes(limit_bytes) / word_bytes)
+}
+
 fn blocks_in_reserve(reserve_bytes: Size, block_bytes: BlockBytes) -> Size {
   max(1, reserve_bytes / block_bytes)
+}
+
+// What the notes and the mark stack each get, however little is asked for.
+fn least_share_bytes(limit_bytes: Size) -> Size {
+  if limit_bytes >= large_limit_bytes { limit_bytes / least_share_divisor } else { 0 }
 }
 
 // Each option that's given is met, but for rounding. From 16 MiB up, asking for less than 1/1024 of
