@@ -276,7 +276,7 @@ pub spec fn Space.has_placed(self, before: Space, added: Object, origin: Int) ->
 
 // Places an object whose references are null and whose payload is zeros.
 pub fn Space.place_blank(edit self, ref_count: Size, payload_words: Size) -> u32 {
-  proved require @can_place(object.size_for(ref_count, payload_words))
+  proved require @can_place(1 + ref_count + payload_words)
 
   spec added = Object { address: result, ref_count, size: 1 + ref_count + payload_words }
   claim @left() == after_object((old self).left(), added.size, @block_words)
